@@ -1,0 +1,22 @@
+# Notes
+
+## Open questions
+The spec leaves these open. Each has the answer that the program uses.
+
+- **Which games?** Three families in which a move adds a stone: k in a row, the same with stones
+  that drop down a column, and Hex. Games whose positions can repeat are left out.
+- **How does the token break a tie?** As in Develin and Payne's "Discrete bidding games": its holder
+  either wins the tie and hands the token over, or loses the tie and keeps it.
+- **May the winning bidder pass, or make the other player move?** No, the winner has to move.
+- **What is a fair purse?** One with which neither player can force a win. If there's none, as in
+  Hex, the program says so and gives a split that one chip would tip.
+- **How small is small?** A side has at most 9 cells, and a game at most 2^32 positions. There are
+  at most 65,534 chips, so that a threshold fits in two bytes.
+
+## Rules that must always hold
+1. The total number of chips never changes.
+2. Nobody bids more than they hold.
+3. With at least the stated threshold, following the advice wins against any bids and moves.
+4. A threshold is the fewest chips that will do: with one fewer, the other player can stop me.
+5. The computer fixes its bid before it sees mine.
+6. Millions of positions take a few bytes each, however many chips there are.
