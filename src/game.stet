@@ -1,0 +1,158 @@
+// The board games, on bitboards. Nothing here knows whose turn it is, since an auction decides
+// that.
+import ./player { Player }
+
+// A row's number is one digit.
+pub type Side = Int where 1 <= it <= 9
+
+// Cells are numbered up each column, from the bottom left.
+pub type Cell = Int where 0 <= it < 32
+
+// A set of cells, with a bit for each.
+pub type Stones = u64
+
+const max_positions = 1 << 32
+
+pub type Kind =
+  | row   // a stone goes on any empty cell, and a straight run wins
+  | drop  // the same, but a stone falls to the bottom of its column
+  | hex   // X joins left to right, and O joins top to bottom
+
+pub data Position { x: Stones = 0, o: Stones = 0 }
+
+pub type Outcome = won_by(Player) | drawn
+
+pub table GameError | message: Str {
+  run_too_long      | "a run that long doesn't fit on the board"
+  uneven_hex        | "a Hex board has equal sides"
+  too_large         | "the game has more than 2^32 positions, which is too many to solve"
+}
+
+pub type Game {
+  pub readonly kind: Kind,
+  pub readonly width: Side,
+  pub readonly height: Side,
+  pub readonly run: Side,  // The fewest stones that can win.
+  bottom_row: Stones,
+} where width * height <= 32
+
+pub fn Game.new(kind: Kind, width: Side, height: Side, run: Side) -> Game {
+  if run > max(width, height) { fail GameError.run_too_long }
+  if kind == :hex and (width != run or height != run) { fail GameError.uneven_hex }
+  if width * height > 32 { fail GameError.too_large }
+
+  var bottom_row: Stones = 0
+  for column in 0..width { bottom_row |= stone_at(column * height) }
+  game = Game { kind, width, height, run, bottom_row }
+  if game.position_count() > max_positions { fail GameError.too_large }
+  game
+}
+
+pub inline fn stone_at(cell: Cell) -> Stones { u64(1) << cell }
+
+pub fn Position.owner(self, cell: Cell) -> Player? {
+  if @x & stone_at(cell) != 0 { :x } else if @o & stone_at(cell) != 0 { :o } else { none }
+}
+
+pub fn Position.with_stone(self, player: Player, cell: Cell) -> Position {
+  match player {
+    :x => Position { x: @x | stone_at(cell), o: @o }
+    :o => Position { x: @x, o: @o | stone_at(cell) }
+  }
+}
+
+pub fn Game.cell_count(self) -> Int { @width * @height }
+
+pub fn Game.cell_at(self, column: Int, row: Int) -> Cell { column * @height + row }
+
+// A stack is a series of cells that fill in order. It's a column if stones drop, and otherwise one
+// cell, so that all the games share their moves and their ranking.
+pub fn Game.stack_height(self) -> Side {
+  if @kind == :drop { @height } else { 1 }
+}
+
+pub fn Game.stack_count(self) -> Int { @cell_count() / @stack_height() }
+
+// The number of ways to fill one stack, in part or in whole.
+pub fn Game.stack_states(self) -> Int { (2 << @stack_height()) - 1 }
+
+// Either player may win any number of auctions, so this counts every way to fill the stacks.
+pub fn Game.position_count(self) -> Int { @stack_states().pow(@stack_count()) }
+
+// Whether a stone on this cell would be at the bottom of its stack, or on top of another.
+pub fn Game.is_supported(self, position: Position, cell: Cell) -> Bool {
+  cell % @stack_height() == 0 or position.owner(cell - 1) is not none
+}
+
+// The cells where the next stone may go, if the game isn't over.
+pub fn Game.moves(self, position: Position) -> List<Cell> {
+  var moves = List<Cell>()
+  for cell in 0..@cell_count() {
+    if position.owner(cell) is none and @is_supported(position, cell) { moves.push(cell) }
+  }
+
+  moves
+}
+
+// Returns none while the game goes on.
+pub fn Game.outcome(self, position: Position) -> Outcome? {
+  if @x_has_won(position.x) { return :won_by(:x) }
+  if @x_has_won(@seen_by(:o, position).x) { return :won_by(:o) }
+  if @moves(position).is_empty() { :drawn } else { none }
+}
+
+// Returns the position in which X stands as `player` does in this one.
+pub fn Game.seen_by(self, player: Player, position: Position) -> Position {
+  if player == :x { return position }
+  match @kind {
+    :row | :drop => Position { x: position.o, o: position.x }
+    :hex => Position { x: @transposed(position.o), o: @transposed(position.x) }
+  }
+}
+
+fn Game.transposed(self, stones: Stones) -> Stones {
+  var mirrored: Stones = 0
+  for cell in 0..@cell_count() {
+    if stones & stone_at(cell) == 0 { continue }
+    mirrored |= stone_at(@cell_at(column: cell % @height, row: cell / @height))
+  }
+
+  mirrored
+}
+
+pub fn Game.x_has_won(self, stones: Stones) -> Bool {
+  match @kind {
+    :row | :drop => @has_run(stones)
+    :hex => @joins_left_to_right(stones)
+  }
+}
+
+// Each pass keeps the stones that end a run which is one longer, in each of four directions.
+fn Game.has_run(self, stones: Stones) -> Bool {
+  var upward = stones, across = stones, rising = stones, falling = stones
+  for _ in 1..@run {
+    upward = stones & @up(upward)
+    across = stones & @right(across)
+    rising = stones & @right(@up(rising))
+    falling = stones & @right(@down(falling))
+  }
+
+  upward | across | rising | falling != 0
+}
+
+// Floods from the left column. A hexagon touches the four cells beside it, and two on the rising
+// diagonal.
+fn Game.joins_left_to_right(self, stones: Stones) -> Bool {
+  var reached = stones & (stone_at(@height) - 1)
+  loop {
+    (above, below) = (reached | @up(reached), reached | @down(reached))
+    grown = stones & (above | below | @right(above) | @left(below))
+    if grown == reached { return reached >= stone_at(@cell_at(@width - 1, 0)) }
+    reached = grown
+  }
+}
+
+inline fn Game.up(self, stones: Stones) -> Stones { (stones << 1) & ~@bottom_row }
+inline fn Game.down(self, stones: Stones) -> Stones { (stones & ~@bottom_row) >> 1 }
+inline fn Game.right(self, stones: Stones) -> Stones { stones << @height }
+inline fn Game.left(self, stones: Stones) -> Stones { stones >> @height }
