@@ -1,0 +1,124 @@
+// Reads and writes games, boards, cells and bids.
+import ./auction { Bid, Chips, Purses }
+import ./game { Cell, Game, Kind, Position, Side }
+import ./player { Player }
+
+pub table NotationError | message: Str {
+  unknown_game          | "name a game like tictactoe, row:4x4:3, drop:5x4:4 or hex:4"
+  bad_length            | "a side or a run has from 1 to 9 cells"
+  wrong_shape           | "the board needs each of the game's rows in full, with / between them"
+  unknown_symbol        | "each cell of the board is x, o or a period"
+  floating_stone        | "the board has a stone with nothing under it"
+  two_winners           | "both players have won on that board"
+}
+
+pub fn parse_game(text: Str) -> Game {
+  match text.split(':').list() {
+    ["tictactoe"] => Game.new(:row, 3, 3, 3)
+    ["row", sides, run] => parse_run_game(:row, sides, run)
+    ["drop", sides, run] => parse_run_game(:drop, sides, run)
+    ["hex", length] => {
+      side = parse_length(length)
+      Game.new(:hex, side, side, side)
+    }
+    else => fail NotationError.unknown_game
+  }
+}
+
+fn parse_run_game(kind: Kind, sides: Str, run: Str) -> Game {
+  (width, some(height)) = sides.cut('x') else fail NotationError.unknown_game
+  Game.new(kind, parse_length(width), parse_length(height), parse_length(run))
+}
+
+fn parse_length(text: Str) -> Side {
+  number = text.parse_digits(10) else fail NotationError.bad_length
+  Side.of(number) else fail NotationError.bad_length
+}
+
+pub fn game_title(game: Game) -> Text {
+  board = "{game.width} by {game.height}"
+  match game.kind {
+    :row => "{game.run} in a row, on a {board} board"
+    :drop => "{game.run} in a row, on a {board} board where stones drop"
+    :hex => "Hex, on a {board} board: X joins left to right, and O top to bottom"
+  }
+}
+
+// Reads rows from the top down, as in x../.o./...
+pub fn parse_position(game: Game, text: Str) -> Position {
+  lines = text.split('/').list()
+  if lines.size != game.height { fail NotationError.wrong_shape }
+
+  var position = Position {}
+  for row, line in lines.reversed() {
+    if line.char_count() != game.width { fail NotationError.wrong_shape }
+    for column, symbol in line.bytes {
+      player: Player = match symbol {
+        'x' | 'X' => :x
+        'o' | 'O' => :o
+        '.' => continue
+        else => fail NotationError.unknown_symbol
+      }
+
+      cell = game.cell_at(column, row)
+      if not game.is_supported(position, cell) { fail NotationError.floating_stone }
+      position = position.with_stone(player, cell)
+    }
+  }
+
+  if Player.all.all(player => game.x_has_won(game.seen_by(player, position).x)) {
+    fail NotationError.two_winners
+  }
+
+  position
+}
+
+// Each row of a Hex board is half a cell further right than the one above.
+pub fn board_text(game: Game, position: Position) -> Text {
+  slant = if game.kind == :hex { " " } else { "" }
+  var text = ""
+  for row in reverse 0..game.height {
+    text.add("{slant.repeat(game.height - 1 - row)}  {row + 1} ")
+    for column in 0..game.width {
+      text.add(" {position.owner(game.cell_at(column, row))?.letter else "."}")
+    }
+
+    text.add("\n")
+  }
+
+  text.add("{slant.repeat(game.height)}    ")
+  for column in 0..game.width { text.add(" {column_letter(column)}") }
+  text
+}
+
+fn column_letter(column: Int) -> Char { Char('a' + u8(column)) }
+
+pub fn cell_name(game: Game, cell: Cell) -> Text {
+  "{column_letter(cell / game.height)}{cell % game.height + 1}"
+}
+
+// Returns the legal move that has this name, if there is one.
+pub fn parse_move(game: Game, position: Position, text: Str) -> Cell? {
+  name = text.lower_ascii()
+  for cell in game.moves(position) {
+    if cell_name(game, cell) == name { return cell }
+  }
+
+  none
+}
+
+// In a bid or a purse, a star stands for the token.
+pub fn chips_text(chips: Int, has_token: Bool) -> Text {
+  if has_token { "{chips}*" } else { "{chips}" }
+}
+
+pub fn bid_text(bid: Bid) -> Text { chips_text(bid.chips, bid.offers_token) }
+
+pub fn parse_bid(text: Str) -> Bid? {
+  number = try text.trim_suffix("*").parse_digits(10)
+  Bid { chips: try Chips.of(number), offers_token: text.ends_with("*") }
+}
+
+pub fn purses_text(purses: Purses) -> Text {
+  "X {chips_text(purses.x, purses.token == :x)}, O {chips_text(purses.o, purses.token == :o)}"
+}

@@ -1,0 +1,43 @@
+test "games are read by name" {
+  expect parse_game("tictactoe") == parse_game("row:3x3:3")
+  expect parse_game("drop:5x4:3") == Game.new(:drop, 5, 4, 3)
+  expect parse_game("hex:4") == Game.new(:hex, 4, 4, 4)
+  expect parse_game(
+    each("", "chess", "row:3:3", "row:3x3", "hex:3:3")
+  ) fails NotationError.unknown_game
+  expect parse_game(
+    each("hex:0", "hex:", "row:10x1:3", "row:3x3:-1")
+  ) fails NotationError.bad_length
+  expect parse_game("hex:5") fails game.GameError.too_large
+}
+
+fn drawn(name: Str, board: Str) -> List<Text> {
+  rules = parse_game(name)
+  board_text(rules, parse_position(rules, board)).lines().map(line => "{line}")
+}
+
+test "a board is drawn the way up that it was written" {
+  expect drawn("drop:3x2:3", "x../oX.") == ["  2  X . .", "  1  O X .", "     a b c"]
+  expect drawn("hex:2", "x./.o") == ["  2  X .", "   1  . O", "       a b"]
+}
+
+test "a board that can't come up in the game is refused" {
+  expect drawn("hex:2", each("", "..", "../.", ".../..", "../../")) fails NotationError.wrong_shape
+  expect drawn("hex:2", each("../.0", "../.é")) fails NotationError.unknown_symbol
+  expect drawn("drop:2x2:2", "x./.o") fails NotationError.floating_stone
+  expect drawn("tictactoe", "xxx/ooo/...") fails NotationError.two_winners
+}
+
+test "only a legal move is read" {
+  rules = parse_game("drop:3x2:3")
+  position = parse_position(rules, ".../.x.")
+  expect parse_move(rules, position, each("b2", "B2")) == rules.cell_at(1, 1)
+  expect parse_move(rules, position, each("", "b1", "a2", "d1", "b3")) is none
+}
+
+test "a bid reads back" (bid: Bid) { expect parse_bid(bid_text(bid)) == bid }
+
+test "a bid is a whole number, with at most one star" {
+  expect parse_bid("12*") == Bid { chips: 12, offers_token: true }
+  expect parse_bid(each("", "*", "-1", "1.5", "1**", "65535", "99999999999999999999")) is none
+}
