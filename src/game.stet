@@ -96,8 +96,8 @@ pub fn Game.moves(self, position: Position) -> List<Cell> {
 
 // Returns none while the game goes on.
 pub fn Game.outcome(self, position: Position) -> Outcome? {
-  if @x_has_won(position.x) { return :won_by(:x) }
-  if @x_has_won(@seen_by(:o, position).x) { return :won_by(:o) }
+  if @has_won(:x, position.x) { return :won_by(:x) }
+  if @has_won(:o, position.o) { return :won_by(:o) }
   if @moves(position).is_empty() { :drawn } else { none }
 }
 
@@ -120,10 +120,10 @@ fn Game.transposed(self, stones: Stones) -> Stones {
   mirrored
 }
 
-pub fn Game.x_has_won(self, stones: Stones) -> Bool {
+pub fn Game.has_won(self, player: Player, stones: Stones) -> Bool {
   match @kind {
     :row | :drop => @has_run(stones)
-    :hex => @joins_left_to_right(stones)
+    :hex => @joins_left_to_right(if player == :x { stones } else { @transposed(stones) })
   }
 }
 

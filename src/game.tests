@@ -24,14 +24,14 @@ test "every full Hex board has exactly one winner" {
   game = Game.new(:hex, 4, 4, 4)
   for x in 0..1 << 16 {
     position = Position { x: u64(x), o: u64(x) ^ 0xffff }
-    expect game.x_has_won(position.x) != game.x_has_won(game.seen_by(:o, position).x)
+    expect game.has_won(:x, position.x) != game.has_won(:o, position.o)
   }
 }
 
 test "a run doesn't wrap from the top of one column to the bottom of the next" {
   game = Game.new(:row, 3, 3, 3)
-  expect game.x_has_won(0b000_111_000)
-  expect not game.x_has_won(0b000_011_100)
+  expect game.has_won(:x, 0b000_111_000)
+  expect not game.has_won(:x, 0b000_011_100)
 }
 
 test "a game has to be winnable, and small enough to solve" {

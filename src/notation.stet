@@ -66,7 +66,7 @@ pub fn parse_position(game: Game, text: Str) -> Position {
     }
   }
 
-  if Player.all.all(player => game.x_has_won(game.seen_by(player, position).x)) {
+  if game.has_won(:x, position.x) and game.has_won(:o, position.o) {
     fail NotationError.two_winners
   }
 

@@ -1,0 +1,39 @@
+import ./notation
+import ./plain_search { Search }
+
+// Searches from the board with every purse, and compares all that the search met on its way.
+fn check_against_search(name: Str, board: Str, total: Chips) {
+  game = notation.parse_game(name)
+  start = notation.parse_position(game, board)
+  solution = solve(game, total)
+  for player in Player.all {
+    var search = Search { game, total, player }
+    for chips in 0..=total {
+      for has_token in [true, false] { _ = search.can_force(start, chips, has_token) }
+    }
+
+    for (x, o, chips, has_token), wins in search.known {
+      expect (chips >= solution.to_win(Position { x, o }, player).chips(has_token)) == wins
+    }
+  }
+}
+
+test "the thresholds of tiny games agree with a search of every purse" {
+  (name, board) =
+    each(("row:1x1:1", "."), ("row:4x1:2", "...."), ("hex:2", "../.."), ("drop:3x2:3", ".../..."))
+  check_against_search(name, board, each(0..=12))
+}
+
+test "so do those of games with many blocks" {
+  set_time_limit(120s)
+  (name, board) =
+    each(("tictactoe", ".../.../..."), ("hex:3", ".../.../..."), ("drop:4x3:3", "..../..../.xo."))
+  check_against_search(name, board, each(0, 1, 5))
+}
+
+// Develin and Payne give this share in "Discrete bidding games".
+test "with many chips, winning tic-tac-toe takes 133/256 of them" {
+  total = each(25_600, auction.max_chips)
+  needed = solve(notation.parse_game("tictactoe"), total).to_win(Position {}, :x)
+  expect (needed.chips(has_token: true) - total * 133 / 256).abs() <= 1
+}
