@@ -1,0 +1,111 @@
+import random
+import ./notation
+import ./plain_rules
+import ./plain_search { Search }
+
+fn solved(name: Str, total: Int) -> Solution { solver.solve(notation.parse_game(name), total) }
+
+fn state_of(solution: Solution, board: Str, purses: Purses) -> State {
+  State { position: notation.parse_position(solution.game, board), purses }
+}
+
+fn result_for(outcome: Outcome, player: Player) -> Prospect {
+  if outcome == :drawn { :draw } else if outcome == :won_by(player) { :win } else { :loss }
+}
+
+// Follows the advice against every bid and move, and returns the worth of the worst ending.
+fn worst_ending(
+  solution: Solution,
+  state: State,
+  player: Player,
+  edit known: Map<State, Int>,
+) -> Int {
+  if known.get(state) is some(worth) { return worth }
+  if plain_rules.outcome(solution.game, state.position) is some(outcome) {
+    return result_for(outcome, player).worth
+  }
+
+  bid = best_bid(solution, state, player)
+  var worst = Prospect.win.worth
+  for reply in legal_bids(state.purses, player.opponent()) {
+    sale = state.purses.settle(player, bid, reply)
+    paid = State { ..state, purses: sale.purses }
+    var moves = solution.game.moves(state.position)
+    if sale.winner == player { moves = [best_move(solution, paid, player)] }
+    for cell in moves {
+      next = paid.after_move(sale.winner, cell)
+      worst = min(worst, worst_ending(solution, next, player, edit known))
+    }
+  }
+
+  known[state] = worst
+  worst
+}
+
+fn legal_bids(purses: Purses, player: Player) -> List<Bid> {
+  var bids = List<Bid>()
+  for chips in 0..=purses.chips(player) {
+    bids.push(Bid { chips })
+    if purses.token == player { bids.push(Bid { chips, offers_token: true }) }
+  }
+
+  bids
+}
+
+test "the prospect is the best that can be forced, and the advice gets it against all play" {
+  set_time_limit(120s)
+  total = each(0, 3, 8)
+  solution = solved(each("tictactoe", "hex:3", "drop:3x3:3", "row:5x1:3"), total)
+  (game, player) = (solution.game, each(Player.all))
+  var wins = Search { game, total, player }
+  var draws = Search { game, total, player, accepts_draw: true }
+  var known = Map<State, Int>()
+  for chips in 0..=total {
+    for token in Player.all {
+      start = State { position: Position {}, purses: Purses.split(total, player, chips, token) }
+      promised = prospect(solution, start, player)
+      expect (promised == :win) == wins.can_force(Position {}, chips, token == player)
+      expect (promised != :loss) == draws.can_force(Position {}, chips, token == player)
+      expect worst_ending(solution, start, player, edit known) == promised.worth
+    }
+  }
+}
+
+test "exactly the threshold wins with the most chips, against replies that are one chip either side" {
+  total = auction.max_chips
+  solution = solved(each("row:4x3:3", "drop:4x4:4", "hex:3"), total)
+  player = each(Player.all)
+  var rng = random.new(1)
+  for _ in 0..200 {
+    token = Player.all[rng.below(2)]
+    chips = needed(solution, Position {}, player, :win).chips(token == player)
+    var state = State { position: Position {}, purses: Purses.split(total, player, chips, token) }
+    while solution.game.outcome(state.position) is none {
+      bid = best_bid(solution, state, player)
+      reply = Bid {
+        chips: (bid.chips + rng.below(3) - 1).clamp(0, state.purses.chips(player.opponent())),
+        offers_token: state.purses.token != player and rng.below(2) == 0,
+      }
+
+      sale = state.purses.settle(player, bid, reply)
+      state.purses = sale.purses
+      state = state.after_move(sale.winner, best_move(solution, state, sale.winner))
+    }
+
+    expect plain_rules.outcome(solution.game, state.position) == :won_by(player)
+  }
+}
+
+test "a player who can end the game does so" {
+  solution = solved("tictactoe", 100)
+  state = state_of(solution, ".../.x./x..", Purses { x: 90, o: 10, token: :o })
+  expect best_bid(solution, state, :x) == Bid { chips: 11 }
+  expect notation.cell_name(solution.game, best_move(solution, state, :x)) == "c3"
+}
+
+test "a player who is lost still tries to block" {
+  solution = solved("tictactoe", 100)
+  state = state_of(solution, ".../.x./x..", Purses { x: 90, o: 10, token: :o })
+  expect best_bid(solution, state, :o) == Bid { chips: 10, offers_token: true }
+  expect notation.cell_name(solution.game, best_move(solution, state, :o)) == "c3"
+}
