@@ -1,0 +1,47 @@
+import ./notation
+import ./plain_search { Search }
+import ./player
+
+test "each kind of balance means what it says, by a search of every purse" {
+  (name, board) = each(
+    ("tictactoe", "x../.o./..."),
+    ("tictactoe", "oo./o.x/.x."),
+    ("hex:2", "../.."),
+    ("drop:3x3:3", ".../.../x.."),
+    ("row:1x1:1", "."),
+  )
+  (game, total) = (notation.parse_game(name), each(0..=7))
+  position = notation.parse_position(game, board)
+  Split { purses, balance } = fairest_split(solver.solve(game, total), position)
+
+  var for_x = Search { game, total, player: :x }, for_o = Search { game, total, player: :o }
+  var winners = Map<Purses, Text>()
+  for x in 0..=total {
+    for token in player.Player.all {
+      var names = ""
+      if for_x.can_force(position, x, token == :x) { names.add("X") }
+      if for_o.can_force(position, total - x, token == :o) { names.add("O") }
+      winners[Purses { x, o: total - x, token }] = names
+    }
+  }
+
+  expect (balance == :drawn) == winners.values().has("")
+  match balance {
+    :drawn => expect winners[purses] == ""
+    :knife_edge => {
+      expect winners[purses] == "X"
+      expect winners[Purses { ..purses, x: purses.x - 1, o: purses.o + 1 }] == "O"
+    }
+    :one_sided => expect winners.all(
+      (other, names) => names == winners[Purses { ..purses, token: other.token }]
+    )
+  }
+}
+
+test "an empty board is fair with even purses, and an odd chip goes against the token" {
+  game = notation.parse_game("tictactoe")
+  expect fairest_split(solver.solve(game, 100), Position {}).purses
+    == Purses { x: 50, o: 50, token: :x }
+  expect fairest_split(solver.solve(game, 101), Position {}).purses
+    == Purses { x: 51, o: 50, token: :o }
+}

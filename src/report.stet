@@ -1,0 +1,76 @@
+// Words the solver's answers.
+import unicode
+import ./advice { Goal, needed }
+import ./fairness { fairest_split }
+import ./game { Position }
+import ./notation { board_text, cell_name, purses_text }
+import ./player { Player }
+import ./solver { Solution }
+
+// The thresholds and the fair purses of a position, and what a head start there would be worth.
+pub fn summary(solution: Solution, position: Position) -> Text {
+  game = solution.game
+  """
+    {notation.game_title(game)}
+    Solved {game.position_count().with_commas()} positions for {solution.total.with_noun("chip", "chips")}.
+
+    {board_text(game, position)}
+
+    {thresholds_table(solution, position)}
+    {fair_purses_text(solution, position)}
+
+    {head_starts_table(solution, position)}
+    """
+}
+
+fn threshold_text(solution: Solution, chips: Int) -> Text {
+  if chips > solution.total { "never" } else { "{chips}" }
+}
+
+// Hex has no draws.
+fn goals(solution: Solution) -> List<Goal> {
+  if solution.game.kind == :hex { [:win] } else { [:win, :draw] }
+}
+
+fn thresholds_table(solution: Solution, position: Position) -> Text {
+  var rows: List<List<Text>> = [["Fewest chips", "with the token", "without it"]]
+  for player in Player.all {
+    for goal in goals(solution) {
+      threshold = needed(solution, position, player, goal)
+      rows.push([
+        "for {player.letter} to {goal.name}",
+        threshold_text(solution, threshold.with_token),
+        threshold_text(solution, threshold.without_token),
+      ])
+    }
+  }
+
+  unicode.format_table(rows, [:left, :right, :right])
+}
+
+fn fair_purses_text(solution: Solution, position: Position) -> Text {
+  split = fairest_split(solution, position)
+  purses = "{purses_text(split.purses)} (* is the token)"
+  match split.balance {
+    :drawn => "Fair purses: {purses}. Neither player can force a win."
+    :knife_edge =>
+      "No purses are fair. The closest: {purses}.\nX wins with those, and loses with a chip fewer."
+    :one_sided => "No purses are fair, and moving chips doesn't change the winner."
+  }
+}
+
+fn head_starts_table(solution: Solution, position: Position) -> Text {
+  var rows: List<List<Text>> = [["Given a free X on", "the fairest purses are"]]
+  for cell in solution.game.moves(position) {
+    split = fairest_split(solution, position.with_stone(:x, cell))
+    purses = match split.balance {
+      :drawn => purses_text(split.purses)
+      :knife_edge => "{purses_text(split.purses)} (X just wins)"
+      :one_sided => "none"
+    }
+
+    rows.push([cell_name(solution.game, cell), purses])
+  }
+
+  unicode.format_table(rows, [:right, :left])
+}
