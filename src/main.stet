@@ -2,9 +2,12 @@
 import cli
 import io
 import system
-import ./auction { Chips }
+import ./advice { State }
+import ./auction { Chips, Purses }
+import ./fairness
 import ./game { GameError, Position }
 import ./notation { NotationError }
+import ./player { Player }
 import ./report
 import ./solver { Solution }
 
@@ -19,12 +22,21 @@ data Options {
 }
 
 type Command =
-  | solve(game: Text)  // print the thresholds and the fair starting purses
+  | solve(game: Text)         // print the thresholds and the fair starting purses
+  | advise(game: Text, Seat)  // suggest a bid and a move
+
+data Seat {
+  side: Player = :x,  // which side is yours
+  purse: Chips?,      // how many of the chips are yours (the fair share by default)
+  token: Player?,     // who holds the token (as in the fair purses by default)
+}
 
 Options is cli.Cli { board as "--board ROWS", command as "COMMAND" }
+Seat is cli.Cli { side as "--as", token as "--token" }
 
-table UsageError | message: Str {
-  game_over      | "the game is already over on that board"
+table UsageError  | message: Str {
+  game_over       | "the game is already over on that board"
+  purse_too_large | "--purse can't be more than --chips"
 }
 
 fn solve_from(name: Str, options: Options) -> (Solution, Position) {
@@ -39,11 +51,27 @@ fn solve_from(name: Str, options: Options) -> (Solution, Position) {
   (solver.solve(game, options.chips), position)
 }
 
+// Whatever the command line leaves out is as in the fair purses.
+fn starting_state(solution: Solution, position: Position, seat: Seat) -> State {
+  fair = fairness.fairest_split(solution, position).purses
+  chips = seat.purse else fair.chips(seat.side)
+  if chips > solution.total { fail UsageError.purse_too_large }
+  State {
+    position,
+    purses: Purses.split(solution.total, seat.side, chips, seat.token else fair.token),
+  }
+}
+
 fn run(options: Options) {
   match options.command {
     :solve(name) => {
       (solution, position) = solve_from(name, options)
       io.write_stdout(report.summary(solution, position))
+    }
+    :advise(name, seat) => {
+      (solution, position) = solve_from(name, options)
+      state = starting_state(solution, position, seat)
+      io.write_stdout(report.suggestion(solution, state, seat.side))
     }
   }
 }

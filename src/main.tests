@@ -12,6 +12,7 @@ test "a bad game, board or number of chips is refused" with scenarios {
     expect run_command("solve hex:5") == refusal(GameError.too_large.message)
     expect run_command("solve hex:2 --board .") == refusal(NotationError.wrong_shape.message)
     expect run_command("solve hex:2 --board xx/..") == refusal(UsageError.game_over.message)
+    expect run_command("advise hex:2 --purse 101") == refusal(UsageError.purse_too_large.message)
     expect run_command("solve hex:2 --chips 65535").exit_code == 2
     expect run_command("solve hex:2 --chips -1").exit_code == 2
   })
@@ -71,5 +72,29 @@ test "solve says when no purses are fair" with scenarios {
 
   with_tool(() => {
     expect run_command("solve hex:2 --chips 6 --board x./..") == CommandResult { stdout: expected }
+  })
+}
+
+test "advise says what a purse can force, and how" with scenarios {
+  expected = """
+      3  X . .
+      2  . O .
+      1  . . .
+         a b c
+
+    Fewest chips   with the token  without it
+    for X to win               55          56
+    for X to draw              52          52
+    for O to win               49          49
+    for O to draw              45          46
+
+    Purses: X 40*, O 60 (* is the token). O can force a win.
+    Bid 20. If that wins the auction, play a2.
+
+    """
+
+  with_tool(() => {
+    expect run_command("advise tictactoe --board x../.o./... --as o --purse 60 --token x")
+      == CommandResult { stdout: expected }
   })
 }

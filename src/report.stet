@@ -1,6 +1,7 @@
 // Words the solver's answers.
 import unicode
-import ./advice { Goal, needed }
+import ./advice { Goal, State, needed }
+import ./auction { Bid, Purses }
 import ./fairness { fairest_split }
 import ./game { Position }
 import ./notation { board_text, cell_name, purses_text }
@@ -73,4 +74,43 @@ fn head_starts_table(solution: Solution, position: Position) -> Text {
   }
 
   unicode.format_table(rows, [:right, :left])
+}
+
+// What a player can force with these purses, and the bid and move that do it.
+pub fn suggestion(solution: Solution, state: State, player: Player) -> Text {
+  verdict = match advice.prospect(solution, state, player) {
+    :win => "can force a win"
+    :draw => "can force a draw, but not a win"
+    :loss => "loses against the best play, so no bid is safe"
+  }
+
+  bid = advice.best_bid(solution, state, player)
+  """
+    {board_text(solution.game, state.position)}
+
+    {thresholds_table(solution, state.position)}
+    Purses: {purses_text(state.purses)} (* is the token). {player.letter} {verdict}.
+    Bid {notation.bid_text(bid)}. {plan_text(solution, state, player, bid)}
+
+    """
+}
+
+// A player who has spent the token on a tie may need a different move.
+fn plan_text(solution: Solution, state: State, player: Player, bid: Bid) -> Text {
+  move = move_after_paying(solution, state, player, bid, state.purses.token)
+  plan = "If that wins the auction, play {move}"
+  if not bid.offers_token { return "{plan}." }
+  after_tie = move_after_paying(solution, state, player, bid, player.opponent())
+  if after_tie == move { "{plan}." } else { "{plan}, or {after_tie} if it cost the token." }
+}
+
+fn move_after_paying(
+  solution: Solution,
+  state: State,
+  player: Player,
+  bid: Bid,
+  token: Player,
+) -> Text {
+  purses = Purses.split(solution.total, player, state.purses.chips(player) - bid.chips, token)
+  cell_name(solution.game, advice.best_move(solution, State { ..state, purses }, player))
 }
