@@ -7,6 +7,7 @@ import ./auction { Chips, Purses }
 import ./fairness
 import ./game { GameError, Position }
 import ./notation { NotationError }
+import ./play
 import ./player { Player }
 import ./report
 import ./solver { Solution }
@@ -24,6 +25,7 @@ data Options {
 type Command =
   | solve(game: Text)         // print the thresholds and the fair starting purses
   | advise(game: Text, Seat)  // suggest a bid and a move
+  | play(game: Text, Seat)    // play a match against the computer
 
 data Seat {
   side: Player = :x,  // which side is yours
@@ -73,6 +75,10 @@ fn run(options: Options) {
       state = starting_state(solution, position, seat)
       io.write_stdout(report.suggestion(solution, state, seat.side))
     }
+    :play(name, seat) => {
+      (solution, position) = solve_from(name, options)
+      play.play_match(solution, starting_state(solution, position, seat), seat.side)
+    }
   }
 }
 
@@ -87,6 +93,7 @@ fn main() -> u8 {
       GameError(error) => report_error(2, error.message)
       NotationError(error) => report_error(2, error.message)
       UsageError(error) => report_error(2, error.message)
+      play.Abandoned(_) => report_error(1, "the input ended before the match did")
       io.Error(error) => report_error(1, "{error}")
     }
   }

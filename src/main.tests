@@ -1,4 +1,6 @@
-import server/scenarios { CommandResult, run_command }
+import codec
+import sha256
+import server/scenarios { CommandResult, becomes_true, run_command, start_command }
 
 fn with_tool(scene: fn()) { scenarios.run(main, autostart: false, scene) }
 
@@ -96,5 +98,70 @@ test "advise says what a purse can force, and how" with scenarios {
   with_tool(() => {
     expect run_command("advise tictactoe --board x../.o./... --as o --purse 60 --token x")
       == CommandResult { stdout: expected }
+  })
+}
+
+// The lines of a match from its first purses on, without the boards and the random seals.
+fn dialogue(output: Str) -> List<Text> {
+  output.lines()[4..]
+    .filter(line => not (line.is_empty() or line.starts_with(" ") or line.starts_with("Seal")))
+    .map(line => "{line.cut_text(", sealed").0}")
+}
+
+test "a match asks again after a bid or a move that isn't allowed" with scenarios {
+  with_tool(() => {
+    played = run_command("play row:2x1:2 --chips 4", input: "3\n-1\n\n 1* \nc1\na1\n0*\n0\n")
+    expect played.exit_code == 0
+    expect dialogue(played.stdout) == [
+      "Purses: X 2*, O 2",
+      "Your bid (0 to 2, with * to win a tie): Bid a whole number from 0 to 2.",
+      "Your bid (0 to 2, with * to win a tie): Bid a whole number from 0 to 2.",
+      "Your bid (0 to 2, with * to win a tie): Bid a whole number from 0 to 2.",
+      "Your bid (0 to 2, with * to win a tie): O bid 1",
+      "X wins the tie, and pays 1 chip and the token.",
+      "Your move: Play one of a1 b1.",
+      "Your move: X plays a1.",
+      "Purses: X 1, O 3*",
+      "Your bid (0 to 1): You don't hold the token.",
+      "Your bid (0 to 1): O bid 2",
+      "O wins the auction, and pays 2 chips.",
+      "O plays b1.",
+      "Purses: X 3, O 1*",
+      "It's a draw.",
+    ]
+  })
+}
+
+test "a match whose input ends has no result" with scenarios {
+  with_tool(() => {
+    played = run_command("play tictactoe", input: each("", "50\n"))
+    expect (played.exit_code, played.stderr)
+      == (1, "bidding: the input ended before the match did\n")
+  })
+}
+
+test "the computer's bid is sealed before any input, and is the same whatever comes"
+    with scenarios {
+  with_tool(() => {
+    process = start_command("play tictactoe")
+    expect becomes_true(1s, () => process.stdout().contains("Your bid"))
+    shown = process.stdout()
+
+    process.type_text(each("0\n", "15\n", "16\n", "16*\n", "17\n", "50\n"))
+    expect becomes_true(1s, () => process.stdout().contains("O bid 16, sealed as '16 "))
+    secret = "{process.stdout().split('\'').list()[1]}"
+    expect shown.contains("Seal: {codec.hex(sha256.sha256(secret))}\n")
+
+    process.close_input()
+    expect process.wait_for_exit(1s) == 1
+  })
+}
+
+test "a person with the threshold can beat the computer, and one with a chip fewer is beaten"
+    with scenarios {
+  with_tool(() => {
+    command = "play row:1x1:1 --chips 10 --as o --token x --purse"
+    expect run_command("{command} 6", input: "5\na1\n").stdout.ends_with("You win.\n")
+    expect run_command("{command} 5", input: "5\n").stdout.ends_with("The computer wins.\n")
   })
 }

@@ -15,3 +15,7 @@ expect_line '^for O to win +32767 +32768$'
 "$PROGRAM" solve drop:5x4:4 --chips 1000 > out
 expect_line '^Solved 28,629,151 positions'
 expect_line '^for X to win +552 +553$'
+
+# Someone who never bids loses four auctions running.
+printf '0\n0\n0\n0\n' | "$PROGRAM" play hex:4 > out
+expect_line '^The computer wins\.$'

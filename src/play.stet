@@ -1,0 +1,116 @@
+// A match at the terminal, between a person and the computer.
+import codec
+import io
+import sha256
+import ./advice { State }
+import ./auction { Bid, Purses, Sale }
+import ./game { Cell, Game, Outcome, Position }
+import ./notation { bid_text, board_text, cell_name, purses_text }
+import ./player { Player }
+import ./solver { Solution }
+
+// The input ended before the match did.
+pub data Abandoned {}
+
+const instructions = """
+  The higher bidder pays the other, and moves. A * marks the token, whose holder decides ties:
+  bid 5* to win a tie and hand the token over, or a plain 5 to lose a tie and keep it.
+  The computer bids first, and shows a seal, which is the SHA-256 of what it will reveal.
+  """
+
+pub fn play_match(solution: Solution, start: State, person: Player) {
+  game = solution.game
+  Console.print("{notation.game_title(game)}. You are {person.letter}.\n{instructions}")
+
+  var state = start, input = io.stdin()
+  loop {
+    Console.print("\n{board_text(game, state.position)}\n\nPurses: {purses_text(state.purses)}")
+    if game.outcome(state.position) is some(outcome) {
+      Console.print(outcome_text(outcome, person))
+      return
+    }
+
+    sale = hold_auction(solution, state, person, edit input)
+    state.purses = sale.purses
+    cell = if sale.winner == person {
+      ask_move(game, state.position, edit input)
+    } else {
+      advice.best_move(solution, state, sale.winner)
+    }
+
+    Console.print("{sale.winner.letter} plays {cell_name(game, cell)}.")
+    state = state.after_move(sale.winner, cell)
+  }
+}
+
+fn hold_auction(solution: Solution, state: State, person: Player, edit input: io.Reader) -> Sale {
+  // The computer seals one bid, before the person is asked for theirs, and that's the bid it makes.
+  claim seal.calls.size <= 1
+  claim before ask_bid(_, _, _) { seal returned _ }
+  claim before Purses.settle(_, player, bid, _) { player != person and seal(bid) returned _ }
+  claim never uses Stdin except [ask_bid]
+
+  computer = person.opponent()
+  bid = advice.best_bid(solution, state, computer)
+  secret = seal(bid)
+  reply = ask_bid(state.purses, person, edit input)
+  sale = state.purses.settle(computer, bid, reply)
+
+  price = max(bid.chips, reply.chips).with_noun("chip", "chips")
+  token = if sale.purses.token == state.purses.token { "" } else { " and the token" }
+  contest = if bid.chips == reply.chips { "tie" } else { "auction" }
+  Console.print("{computer.letter} bid {bid_text(bid)}, sealed as '{secret}'.")
+  Console.print("{sale.winner.letter} wins the {contest}, and pays {price}{token}.")
+  sale
+}
+
+// Prints a commitment to the bid, and returns the text that opens it. Without the random part, the
+// person could find the bid by hashing every one.
+fn seal(bid: Bid) -> Text {
+  secret = "{bid_text(bid)} {codec.hex(Random.bytes(12))}"
+  Console.print("Seal: {codec.hex(sha256.sha256(secret))}")
+  secret
+}
+
+fn ask_bid(purses: Purses, person: Player, edit input: io.Reader) -> Bid {
+  claim if succeeds { purses.allows(person, result) }
+
+  chips = purses.chips(person)
+  star = if purses.token == person { ", with * to win a tie" } else { "" }
+  loop {
+    match notation.parse_bid(ask("Your bid (0 to {chips}{star}): ", edit input)) {
+      some(bid) if purses.allows(person, bid) => return bid
+      some(bid) if bid.chips <= chips => Console.print("You don't hold the token.")
+      else => Console.print("Bid a whole number from 0 to {chips}.")
+    }
+  }
+}
+
+fn ask_move(game: Game, position: Position, edit input: io.Reader) -> Cell {
+  loop {
+    if notation.parse_move(game, position, ask("Your move: ", edit input)) is some(cell) {
+      return cell
+    }
+
+    Console.print(
+      "Play one of {game.moves(position).map(cell => cell_name(game, cell)).join(" ")}."
+    )
+  }
+}
+
+fn ask(prompt: Str, edit input: io.Reader) -> Text {
+  io.write_stdout(prompt)
+  line = input.read_line() else {
+    Console.print("")
+    fail Abandoned {}
+  }
+
+  line.trim().utf8_lossy()
+}
+
+fn outcome_text(outcome: Outcome, person: Player) -> Str {
+  match outcome {
+    :won_by(winner) => if winner == person { "You win." } else { "The computer wins." }
+    :drawn => "It's a draw."
+  }
+}
