@@ -1,5 +1,7 @@
 // Reads a solution, to say what a player can force and how.
-import ./auction { Bid, Purses }
+part proofs/advice
+
+import ./auction { Bid, Purses, Sale }
 import ./game { Cell, Outcome, Position }
 import ./player { Player }
 import ./solver { Solution }
@@ -49,8 +51,17 @@ pub fn prospect(solution: Solution, state: State, player: Player) -> Prospect {
 
 // Returns a bid that keeps the player's prospect, whatever the reply. The game mustn't be over.
 pub fn best_bid(solution: Solution, state: State, player: Player) -> Bid {
+  require state.purses.total() == solution.total
+
   // The advice never bids more than the player holds.
   claim state.purses.allows(player, result)
+  claim if prospect(solution, state, player) == :win {
+    secures(solution, state, player, result, :win)
+  }
+
+  claim if prospect(solution, state, player) == :draw {
+    secures(solution, state, player, result, :draw)
+  }
 
   (position, purses) = (state.position, state.purses)
   goal: Goal = if prospect(solution, state, player) == :win { :win } else { :draw }
@@ -68,11 +79,18 @@ pub fn best_bid(solution: Solution, state: State, player: Player) -> Bid {
   }
 
   // A player with no safe bid offers what the move is worth, and hopes for a mistake.
-  stakes.safe_bid(purses, player, wanted)
-    else Bid { chips: min(wanted, purses.chips(player)), offers_token: has_token }
+  bid = stakes.safe_bid(purses, player, wanted)
+    else return Bid { chips: min(wanted, purses.chips(player)), offers_token: has_token }
+
+  proof safe_bid_secures(stakes, solution, state, player, bid, goal)
+  bid
 }
 
 fn stakes_at(solution: Solution, position: Position, player: Player, goal: Goal) -> Stakes {
+  claim result.threshold() == needed(solution, position, player, goal)
+  claim covers_moves(result, solution, position, player, goal, has_token: true)
+  claim covers_moves(result, solution, position, player, goal, has_token: false)
+
   var if_won = out_of_reach(solution.total), if_lost = already_won
   for cell in solution.game.moves(position) {
     (own, other) = (position.with_stone(player, cell), position.with_stone(player.opponent(), cell))
@@ -99,6 +117,13 @@ fn wins_at_once(solution: Solution, position: Position, player: Player, cell: Ce
 
 // Returns the move for a player who has won the auction and paid. The game mustn't be over.
 pub fn best_move(solution: Solution, state: State, player: Player) -> Cell {
+  // The move is legal, and no other leaves a better prospect.
+  claim solution.game.moves(state.position).has(result)
+  claim every cell in solution.game.moves(state.position) {
+    prospect(solution, state.after_move(player, cell), player).worth
+      <= prospect(solution, state.after_move(player, result), player).worth
+  }
+
   moves = solution.game.moves(state.position)
   moves.max_by(cell => merit(solution, state, player, cell)) else panic("the board is full")
 }

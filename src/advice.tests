@@ -109,3 +109,11 @@ test "a player who is lost still tries to block" {
   expect best_bid(solution, state, :o) == Bid { chips: 10, offers_token: true }
   expect notation.cell_name(solution.game, best_move(solution, state, :o)) == "c3"
 }
+
+test "the match that the proof is about reaches its end" {
+  solution = solved("tictactoe", 100)
+  start = State { position: Position {}, purses: Purses { x: 53, o: 47, token: :o } }
+  passes = List.filled(9, Reply { bid: Bid { chips: 0 }, cell: 0 })
+  expect follow_advice(solution, start, :x, passes) == :won_by(:x)
+  expect follow_advice(solution, start, :x, passes[..2]) is none
+}
