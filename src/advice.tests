@@ -71,7 +71,7 @@ test "the prospect is the best that can be forced, and the advice gets it agains
   }
 }
 
-test "exactly the threshold wins with the most chips, against replies that are one chip either side" {
+test "the exact threshold wins with the most chips, against replies within one of the bid" {
   total = auction.max_chips
   solution = solved(each("row:4x3:3", "drop:4x4:4", "hex:3"), total)
   player = each(Player.all)

@@ -165,3 +165,11 @@ test "a person with the threshold can beat the computer, and one with a chip few
     expect run_command("{command} 5", input: "5\n").stdout.ends_with("The computer wins.\n")
   })
 }
+
+test "with no chips, only the token counts" with scenarios {
+  with_tool(() => {
+    output = run_command("solve hex:2 --chips 0").stdout
+    expect output.contains("for X to win               0       never\n")
+    expect output.contains("No purses are fair, and moving chips doesn't change the winner.\n")
+  })
+}

@@ -11,9 +11,10 @@ import ./solver { Solution }
 // The thresholds and the fair purses of a position, and what a head start there would be worth.
 pub fn summary(solution: Solution, position: Position) -> Text {
   game = solution.game
+  chips = solution.total.with_noun("chip", "chips")
   """
     {notation.game_title(game)}
-    Solved {game.position_count().with_commas()} positions for {solution.total.with_noun("chip", "chips")}.
+    Solved {game.position_count().with_commas()} positions for {chips}.
 
     {board_text(game, position)}
 

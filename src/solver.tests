@@ -37,3 +37,13 @@ test "with many chips, winning tic-tac-toe takes 133/256 of them" {
   needed = solve(notation.parse_game("tictactoe"), total).to_win(Position {}, :x)
   expect (needed.chips(has_token: true) - total * 133 / 256).abs() <= 1
 }
+
+test "the endgames of tables with millions of positions agree with a search of every purse" {
+  set_time_limit(120s)
+  (name, board) = each(
+    ("row:4x4:4", "x.o./.xo./o.x./.ox."),
+    ("hex:4", ".x.o/o.x./.ox./x..o"),
+    ("drop:5x4:4", "...../..x../oxo.x/xooxo"),
+  )
+  check_against_search(name, board, 6)
+}
