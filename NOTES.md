@@ -20,3 +20,15 @@ The spec leaves these open. Each has the answer that the program uses.
 4. A threshold is the fewest chips that will do: with one fewer, the other player can stop me.
 5. The computer fixes its bid before it sees mine.
 6. Millions of positions take a few bytes each, however many chips there are.
+
+## Other rules
+- A threshold for a draw guarantees a draw or better. One that no purse reaches is shown as "never".
+- If several splits are fair, the middle one is given, counting the token as half a chip.
+- If none is fair, `advise` and `play` default to a split with which X just wins, or to even purses
+  if moving chips doesn't change the winner.
+- The token changes hands only in a tie, so a starred bid that's higher than the other keeps it.
+- A player with no safe bid is told so, and is still given a bid and a move.
+- `--board` may have any number of each player's stones, but not a finished game or a floating stone.
+- A bid or a move that isn't allowed is asked for again, and the computer's sealed bid stands.
+- The exit code is 2 for a bad command line, 1 if the input ends during a match or the output fails,
+  and otherwise 0, whoever wins.
