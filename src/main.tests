@@ -157,6 +157,26 @@ test "the computer's bid is sealed before any input, and is the same whatever co
   })
 }
 
+test "until the person bids, all that they see of the computer's bid is a hash with a fresh salt"
+    with scenarios {
+  with_tool(() => {
+    played = run_command("play row:2x1:2 --chips 4 --purse 0", input: "0\n0\n")
+    [_, first, _, second, _] = played.stdout.split('\'').list() else panic("expected two secrets")
+    salts = [first, second].map(secret => secret.words().list()[1])
+    expect salts.all(salt => salt.size == 24) and salts[0] != salts[1]
+
+    expect played.stderr == ""
+    expect played.stdout.cut_text("Your bid").0.lines()[4..] == [
+      "",
+      "  1  . .",
+      "     a b",
+      "",
+      "Purses: X 0*, O 4",
+      "Seal: {codec.hex(sha256.sha256(first))}",
+    ]
+  })
+}
+
 test "a person with the threshold can beat the computer, and one with a chip fewer is beaten"
     with scenarios {
   with_tool(() => {

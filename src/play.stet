@@ -50,26 +50,47 @@ fn hold_auction(solution: Solution, state: State, person: Player, edit input: io
   claim before Purses.settle(_, player, bid, _) { player != person and seal(bid) returned _ }
   claim never uses Stdin except [ask_bid]
 
+  // Until the person has bid, they're shown only the seal and a prompt that isn't told the bid.
+  claim never uses Stdout except [seal, ask_bid, open_seal, announce_sale]
+  claim never uses Log
+  claim before ask_bid(purses, player, _) { purses == state.purses and player == person }
+  claim before announce_sale(_, _, _, _) { ask_bid returned _ }
+  claim before open_seal(_, bid, secret) { ask_bid returned _ and seal(bid) returned secret }
+
   computer = person.opponent()
   bid = advice.best_bid(solution, state, computer)
   secret = seal(bid)
   reply = ask_bid(state.purses, person, edit input)
   sale = state.purses.settle(computer, bid, reply)
-
-  price = max(bid.chips, reply.chips).with_noun("chip", "chips")
-  token = if sale.purses.token == state.purses.token { "" } else { " and the token" }
-  contest = if bid.chips == reply.chips { "tie" } else { "auction" }
-  Console.print("{computer.letter} bid {bid_text(bid)}, sealed as '{secret}'.")
-  Console.print("{sale.winner.letter} wins the {contest}, and pays {price}{token}.")
+  open_seal(computer, bid, secret)
+  announce_sale(state.purses, bid, reply, sale)
   sale
 }
 
-// Prints a commitment to the bid, and returns the text that opens it. Without the random part, the
-// person could find the bid by hashing every one.
+// Prints a commitment to the bid, and returns the text that opens it.
 fn seal(bid: Bid) -> Text {
+  // All that's shown is the secret's hash.
+  claim io.printed() == "Seal: {codec.hex(sha256.sha256(result))}\n"
+
+  // The secret has at least 96 fresh random bits, or the person could hash every bid to find it.
+  claim any Random.bytes(_) returned salt {
+    salt.size >= 12 and result == "{bid_text(bid)} {codec.hex(salt)}"
+  }
+
   secret = "{bid_text(bid)} {codec.hex(Random.bytes(12))}"
   Console.print("Seal: {codec.hex(sha256.sha256(secret))}")
   secret
+}
+
+fn open_seal(computer: Player, bid: Bid, secret: Str) {
+  Console.print("{computer.letter} bid {bid_text(bid)}, sealed as '{secret}'.")
+}
+
+fn announce_sale(purses: Purses, bid: Bid, reply: Bid, sale: Sale) {
+  price = max(bid.chips, reply.chips).with_noun("chip", "chips")
+  token = if sale.purses.token == purses.token { "" } else { " and the token" }
+  contest = if bid.chips == reply.chips { "tie" } else { "auction" }
+  Console.print("{sale.winner.letter} wins the {contest}, and pays {price}{token}.")
 }
 
 fn ask_bid(purses: Purses, person: Player, edit input: io.Reader) -> Bid {
