@@ -1,5 +1,7 @@
 // The board games, on bitboards. Nothing here knows whose turn it is, since an auction decides
 // that.
+part proofs/game
+
 import ./player { Player }
 
 // A row's number is one digit.
@@ -35,6 +37,7 @@ pub type Game {
   pub readonly run: Side,  // The fewest stones that can win.
   bottom_row: Stones,
 } where width * height <= 32
+  claim if @kind == :hex { @width == @height }
 
 pub fn Game.new(kind: Kind, width: Side, height: Side, run: Side) -> Game {
   if run > max(width, height) { fail GameError.run_too_long }
@@ -51,10 +54,18 @@ pub fn Game.new(kind: Kind, width: Side, height: Side, run: Side) -> Game {
 pub inline fn stone_at(cell: Cell) -> Stones { u64(1) << cell }
 
 pub fn Position.owner(self, cell: Cell) -> Player? {
+  claim (result == :x) == has_bit(@x, cell)
+  claim (result is not none) == @is_taken(cell)
+
   if @x & stone_at(cell) != 0 { :x } else if @o & stone_at(cell) != 0 { :o } else { none }
 }
 
 pub fn Position.with_stone(self, player: Player, cell: Cell) -> Position {
+  claim every other in 0..64 {
+    has_bit(result.x, other) == (has_bit(@x, other) or (other == cell and player == :x))
+      and has_bit(result.o, other) == (has_bit(@o, other) or (other == cell and player == :o))
+  }
+
   match player {
     :x => Position { x: @x | stone_at(cell), o: @o }
     :o => Position { x: @x, o: @o | stone_at(cell) }
@@ -71,7 +82,11 @@ pub fn Game.stack_height(self) -> Side {
   if @kind == :drop { @height } else { 1 }
 }
 
-pub fn Game.stack_count(self) -> Int { @cell_count() / @stack_height() }
+pub fn Game.stack_count(self) -> Int {
+  claim result >= 1 and result * @stack_height() == @cell_count()
+
+  @cell_count() / @stack_height()
+}
 
 // The number of ways to fill one stack, in part or in whole.
 pub fn Game.stack_states(self) -> Int { (2 << @stack_height()) - 1 }
@@ -80,12 +95,16 @@ pub fn Game.stack_states(self) -> Int { (2 << @stack_height()) - 1 }
 pub fn Game.position_count(self) -> Int { @stack_states().pow(@stack_count()) }
 
 // Whether a stone on this cell would be at the bottom of its stack, or on top of another.
-pub fn Game.is_supported(self, position: Position, cell: Cell) -> Bool {
+fn Game.is_supported(self, position: Position, cell: Cell) -> Bool {
   cell % @stack_height() == 0 or position.owner(cell - 1) is not none
 }
 
 // The cells where the next stone may go, if the game isn't over.
 pub fn Game.moves(self, position: Position) -> List<Cell> {
+  claim never panics
+  claim every cell: Cell { result.has(cell) == @is_move(position, cell) }
+  claim result.is_empty() == @is_full(position)
+
   var moves = List<Cell>()
   for cell in 0..@cell_count() {
     if position.owner(cell) is none and @is_supported(position, cell) { moves.push(cell) }
@@ -96,6 +115,8 @@ pub fn Game.moves(self, position: Position) -> List<Cell> {
 
 // Returns none while the game goes on.
 pub fn Game.outcome(self, position: Position) -> Outcome? {
+  claim result == @ending(position)
+
   if @has_won(:x, position.x) { return :won_by(:x) }
   if @has_won(:o, position.o) { return :won_by(:o) }
   if @moves(position).is_empty() { :drawn } else { none }
@@ -121,6 +142,9 @@ fn Game.transposed(self, stones: Stones) -> Stones {
 }
 
 pub fn Game.has_won(self, player: Player, stones: Stones) -> Bool {
+  claim never panics
+  claim terminates
+
   match @kind {
     :row | :drop => @has_run(stones)
     :hex => @joins_left_to_right(if player == :x { stones } else { @transposed(stones) })
@@ -145,14 +169,16 @@ fn Game.has_run(self, stones: Stones) -> Bool {
 fn Game.joins_left_to_right(self, stones: Stones) -> Bool {
   var reached = stones & (stone_at(@height) - 1)
   loop {
+    decreases u64.max_value() - reached
+
     (above, below) = (reached | @up(reached), reached | @down(reached))
-    grown = stones & (above | below | @right(above) | @left(below))
+    grown = reached | (stones & (above | below | @right(above) | @left(below)))
     if grown == reached { return reached >= stone_at(@cell_at(@width - 1, 0)) }
     reached = grown
   }
 }
 
-inline fn Game.up(self, stones: Stones) -> Stones { (stones << 1) & ~@bottom_row }
+inline fn Game.up(self, stones: Stones) -> Stones { (stones <<% 1) & ~@bottom_row }
 inline fn Game.down(self, stones: Stones) -> Stones { (stones & ~@bottom_row) >> 1 }
-inline fn Game.right(self, stones: Stones) -> Stones { stones << @height }
+inline fn Game.right(self, stones: Stones) -> Stones { stones <<% @height }
 inline fn Game.left(self, stones: Stones) -> Stones { stones >> @height }

@@ -1,6 +1,6 @@
 // Reads and writes games, boards, cells and bids.
 import ./auction { Bid, Chips, Purses }
-import ./game { Cell, Game, Kind, Position, Side }
+import ./game { Cell, Game, Kind, Position, Side, a_move_fills_one_cell }
 import ./player { Player }
 
 pub table NotationError | message: Str {
@@ -46,6 +46,8 @@ pub fn game_title(game: Game) -> Text {
 
 // Reads rows from the top down, as in x../.o./...
 pub fn parse_position(game: Game, text: Str) -> Position {
+  claim if succeeds { game.is_valid(result) }
+
   lines = text.split('/').list()
   if lines.size != game.height { fail NotationError.wrong_shape }
 
@@ -61,7 +63,8 @@ pub fn parse_position(game: Game, text: Str) -> Position {
       }
 
       cell = game.cell_at(column, row)
-      if not game.is_supported(position, cell) { fail NotationError.floating_stone }
+      if not game.moves(position).has(cell) { fail NotationError.floating_stone }
+      proof a_move_fills_one_cell(game, position, player, cell)
       position = position.with_stone(player, cell)
     }
   }
@@ -99,6 +102,8 @@ pub fn cell_name(game: Game, cell: Cell) -> Text {
 
 // Returns the legal move that has this name, if there is one.
 pub fn parse_move(game: Game, position: Position, text: Str) -> Cell? {
+  claim if result is some(cell) { game.is_move(position, cell) }
+
   name = text.lower_ascii()
   for cell in game.moves(position) {
     if cell_name(game, cell) == name { return cell }
