@@ -3,6 +3,7 @@ part proofs/advice
 
 import ./auction { Bid, Purses, Sale }
 import ./game { Cell, Outcome, Position }
+import ./perfect_play { Goal }
 import ./player { Player }
 import ./solver { Solution }
 import ./threshold { Stakes, Threshold, already_won, out_of_reach }
@@ -13,9 +14,6 @@ pub data State { position: Position, purses: Purses }
 pub fn State.after_move(self, player: Player, cell: Cell) -> State {
   State { position: @position.with_stone(player, cell), purses: @purses }
 }
-
-// A player whose goal is a draw would take a win too.
-pub type Goal = win | draw
 
 // The best result that a player can force.
 pub table Prospect | worth: Int {

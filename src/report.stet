@@ -1,10 +1,11 @@
 // Words the solver's answers.
 import unicode
-import ./advice { Goal, State, needed }
+import ./advice { State, needed }
 import ./auction { Bid, Purses }
 import ./fairness { fairest_split }
 import ./game { Position }
 import ./notation { board_text, cell_name, purses_text }
+import ./perfect_play { Goal }
 import ./player { Player }
 import ./solver { Solution }
 

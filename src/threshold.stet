@@ -20,6 +20,10 @@ pub fn Threshold.is_met(self, purses: Purses, player: Player) -> Bool {
   purses.chips(player) >= @chips(purses.token == player)
 }
 
+pub spec fn Threshold.fits(self, total: Chips) -> Bool {
+  @with_token <= total + 1 and @without_token <= total + 1
+}
+
 // What the opponent needs to keep a player below this threshold.
 pub fn Threshold.to_deny(self, total: Chips) -> Threshold {
   Threshold {

@@ -25,6 +25,8 @@ pub spec fn Game.is_full(self, position: Position) -> Bool {
 }
 
 pub spec fn Game.ending(self, position: Position) -> Outcome? {
+  opaque
+
   if @has_won(:x, position.x) { return :won_by(:x) }
   if @has_won(:o, position.o) { return :won_by(:o) }
   if @is_full(position) { :drawn } else { none }

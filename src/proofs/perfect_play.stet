@@ -1,0 +1,50 @@
+// Ties the stakes of an auction to the moves that may follow it.
+part of perfect_play
+
+pub proof fn stakes_are_exact(aim: Aim, position: Position, sale: Sale) {
+  require sale.purses.total() == aim.total
+  decreases (aim.game.empty_cells(position), 0)
+  claim threshold.has_enough_after(aim.stakes(position), sale, aim.player)
+    == aim.can_force_after(position, sale)
+
+  unfold aim.can_force_after(position, sale)
+  moves_fill_cells(aim.game, position, sale.winner)
+  stakes_stand_for_moves(aim, position, sale.purses, 32)
+  prove every cell: Cell {
+    if aim.game.is_move(position, cell) {
+      next = position.with_stone(sale.winner, cell)
+      aim.fewest_chips(next).is_met(sale.purses, aim.player) == aim.can_force(next, sale.purses)
+    }
+  } by {
+    thresholds_are_exact(aim, position.with_stone(sale.winner, cell), sale.purses)
+  }
+}
+
+proof fn stakes_stand_for_moves(aim: Aim, position: Position, purses: Purses, end: Int) {
+  require purses.total() == aim.total, 0 <= end <= 32
+  decreases end
+  claim aim.stakes_below(position, end).if_won.is_met(purses, aim.player) == any cell: Cell {
+    cell < end
+      and aim.game.is_move(position, cell)
+      and aim.fewest_chips(position.with_stone(aim.player, cell)).is_met(purses, aim.player)
+  }
+
+  claim aim.stakes_below(position, end).if_lost.is_met(purses, aim.player) == every cell: Cell {
+    if cell < end and aim.game.is_move(position, cell) {
+      aim.fewest_chips(position.with_stone(aim.player.opponent(), cell)).is_met(purses, aim.player)
+    }
+  }
+
+  unfold aim.stakes_below(position, end)
+  if end > 0 { stakes_stand_for_moves(aim, position, purses, end - 1) }
+}
+
+proof fn moves_fill_cells(game: Game, position: Position, player: Player) {
+  claim every cell: Cell {
+    if game.is_move(position, cell) {
+      game.empty_cells(position.with_stone(player, cell)) < game.empty_cells(position)
+    }
+  } by {
+    a_move_fills_one_cell(game, position, player, cell)
+  }
+}
