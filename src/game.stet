@@ -132,8 +132,24 @@ pub fn Game.seen_by(self, player: Player, position: Position) -> Position {
 }
 
 fn Game.transposed(self, stones: Stones) -> Stones {
+  require @width == @height
+  claim never panics
+  claim every cell in 0..64 {
+    has_bit(result, cell) == (cell < @cell_count() and has_bit(stones, @transposed_cell(cell)))
+  }
+
   var mirrored: Stones = 0
   for cell in 0..@cell_count() {
+    invariant every other in 0..64 {
+      from = @transposed_cell(other)
+      has_bit(mirrored, other) == (from < cell and has_bit(stones, from))
+    }
+
+    proof transposing_undoes_itself(self)
+    prove @transposed_cell(cell) == cell % @height * @height + cell / @height by {
+      unfold @transposed_cell(cell)
+    }
+
     if stones & stone_at(cell) == 0 { continue }
     mirrored |= stone_at(@cell_at(column: cell % @height, row: cell / @height))
   }

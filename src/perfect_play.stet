@@ -1,8 +1,11 @@
 // What perfect play can force, for claims to compare with. None of its functions is ever built.
-part proofs/perfect_play
+part proofs/perfect_play, proofs/symmetry
 
 import ./auction { Bid, Chips, Purses, Sale }
-import ./game { Cell, Game, Outcome, Position, a_move_fills_one_cell }
+import ./game {
+  Cell, Game, Outcome, Position, a_mirror_follows_a_move, a_mirror_has_the_same_moves,
+  a_mirror_swaps_the_winner, a_move_fills_one_cell,
+}
 import ./player { Player }
 import ./threshold { Stakes, Threshold, already_won, out_of_reach }
 
@@ -74,6 +77,14 @@ pub spec fn Aim.fewest_chips(self, position: Position) -> Threshold {
 }
 
 pub spec fn Aim.stakes(self, position: Position) -> Stakes { @stakes_below(position, 32) }
+
+// The stakes if the players could only move on this cell.
+pub spec fn Aim.stakes_on(self, position: Position, cell: Cell) -> Stakes {
+  Stakes {
+    if_won: @fewest_chips(position.with_stone(@player, cell)),
+    if_lost: @fewest_chips(position.with_stone(@player.opponent(), cell)),
+  }
+}
 
 // The stakes if the players could only move on the cells below `end`.
 pub spec fn Aim.stakes_below(self, position: Position, end: Int) -> Stakes {

@@ -20,8 +20,13 @@ pub fn Threshold.is_met(self, purses: Purses, player: Player) -> Bool {
   purses.chips(player) >= @chips(purses.token == player)
 }
 
+pub spec fn Threshold.is_at_most(self, other: Threshold) -> Bool {
+  @with_token <= other.with_token and @without_token <= other.without_token
+}
+
+// A game with this many chips could have this threshold. Holding the token never hurts.
 pub spec fn Threshold.fits(self, total: Chips) -> Bool {
-  @with_token <= total + 1 and @without_token <= total + 1
+  @with_token <= @without_token <= total + 1
 }
 
 // What the opponent needs to keep a player below this threshold.
@@ -49,6 +54,11 @@ pub inline fn Threshold.higher(self, other: Threshold) -> Threshold {
 // What a player will need after an auction: after their own best move if they win it, and after the
 // opponent's best move if they lose it.
 pub data Stakes { if_won: Threshold, if_lost: Threshold }
+
+// These stakes take in all that the others do: a move as good for each of the two players.
+pub spec fn Stakes.covers(self, other: Stakes) -> Bool {
+  @if_won.is_at_most(other.if_won) and other.if_lost.is_at_most(@if_lost)
+}
 
 // Returns what the player needs before the auction. A bid has to be small enough to pay, and large
 // enough that being outbid pays for the opponent's move, so this is near the mean of the stakes.

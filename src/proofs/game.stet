@@ -49,3 +49,82 @@ pub proof fn a_move_fills_one_cell(game: Game, position: Position, player: Playe
   cells = range_list(0, game.cell_count())
   count_differs_at(cells, cell, at => not position.is_taken(at), at => not next.is_taken(at))
 }
+
+pub proof fn same_cells_same_stones(a: Stones, b: Stones) {
+  require every cell in 0..64 { has_bit(a, cell) == has_bit(b, cell) }
+  claim a == b by bits
+}
+
+// Numbers that are off the board stay as they are.
+spec fn Game.transposed_cell(self, cell: Int) -> Int {
+  opaque
+
+  require @width == @height
+  claim if 0 <= cell < @cell_count() { 0 <= result < @cell_count() } else { result == cell }
+
+  if 0 <= cell < @cell_count() { cell % @height * @height + cell / @height } else { cell }
+}
+
+proof fn transposing_undoes_itself(game: Game) {
+  require game.width == game.height
+  claim every cell in 0..64 { game.transposed_cell(game.transposed_cell(cell)) == cell } by {
+    unfold game.transposed_cell(cell)
+    unfold game.transposed_cell(game.transposed_cell(cell))
+    cases game.height
+  }
+}
+
+// Where this cell is in the position that O sees.
+pub spec fn Game.mirrored_cell(self, cell: Cell) -> Cell {
+  if @kind == :hex { @transposed_cell(cell) } else { cell }
+}
+
+pub proof fn a_mirror_has_the_same_moves(game: Game, position: Position, cell: Cell) {
+  claim game.mirrored_cell(game.mirrored_cell(cell)) == cell
+  claim game.is_move(game.seen_by(:o, position), game.mirrored_cell(cell))
+    == game.is_move(position, cell)
+
+  if game.kind == :hex { transposing_undoes_itself(game) }
+}
+
+pub proof fn a_mirror_follows_a_move(game: Game, position: Position, player: Player, cell: Cell) {
+  require cell < game.cell_count()
+  claim game.seen_by(:o, position.with_stone(player, cell))
+    == game.seen_by(:o, position).with_stone(player.opponent(), game.mirrored_cell(cell))
+
+  if game.kind != :hex { return }
+  transposing_undoes_itself(game)
+  moved_first = game.seen_by(:o, position.with_stone(player, cell))
+  mirrored_first =
+    game.seen_by(:o, position).with_stone(player.opponent(), game.mirrored_cell(cell))
+  same_cells_same_stones(moved_first.x, mirrored_first.x)
+  same_cells_same_stones(moved_first.o, mirrored_first.o)
+}
+
+pub proof fn a_mirror_swaps_the_winner(game: Game, position: Position) {
+  require game.is_valid(position)
+
+  spec mirror = game.seen_by(:o, position)
+  claim game.has_won(:x, mirror.x) == game.has_won(:o, position.o)
+  claim game.has_won(:o, mirror.o) == game.has_won(:x, position.x)
+  claim game.is_full(mirror) == game.is_full(position)
+
+  unfold Game.has_won
+  if game.kind == :hex {
+    transposing_undoes_itself(game)
+    same_cells_same_stones(game.transposed(mirror.o), position.x)
+  }
+
+  prove every cell: Cell {
+    if game.is_move(position, cell) { not game.is_full(mirror) }
+  } by {
+    a_mirror_has_the_same_moves(game, position, cell)
+  }
+
+  prove every cell: Cell {
+    if game.is_move(mirror, cell) { not game.is_full(position) }
+  } by {
+    a_mirror_has_the_same_moves(game, position, cell)
+    a_mirror_has_the_same_moves(game, position, game.mirrored_cell(cell))
+  }
+}

@@ -48,3 +48,32 @@ proof fn moves_fill_cells(game: Game, position: Position, player: Player) {
     a_move_fills_one_cell(game, position, player, cell)
   }
 }
+
+pub spec fn Aim.is_covered_by(self, position: Position, stakes: Stakes) -> Bool {
+  stakes.if_won.fits(@total) and every cell: Cell {
+    if @game.is_move(position, cell) { stakes.covers(@stakes_on(position, cell)) }
+  }
+}
+
+// The stakes cover every move and nothing more, so the order of the moves doesn't matter.
+pub proof fn stakes_cover_just_the_moves(aim: Aim, position: Position, other: Stakes) {
+  claim aim.is_covered_by(position, aim.stakes(position))
+  claim if aim.is_covered_by(position, other) { other.covers(aim.stakes(position)) }
+
+  stakes_cover_moves_below(aim, position, other, 32)
+}
+
+proof fn stakes_cover_moves_below(aim: Aim, position: Position, other: Stakes, end: Int) {
+  require 0 <= end <= 32
+  decreases end
+  claim every cell: Cell {
+    if cell < end and aim.game.is_move(position, cell) {
+      aim.stakes_below(position, end).covers(aim.stakes_on(position, cell))
+    }
+  }
+
+  claim if aim.is_covered_by(position, other) { other.covers(aim.stakes_below(position, end)) }
+
+  unfold aim.stakes_below(position, end)
+  if end > 0 { stakes_cover_moves_below(aim, position, other, end - 1) }
+}
