@@ -38,17 +38,25 @@ pub type Game {
   bottom_row: Stones,
 } where width * height <= 32
   claim if @kind == :hex { @width == @height }
+  claim count_positions(@kind, @width, @height) <= max_positions
 
 pub fn Game.new(kind: Kind, width: Side, height: Side, run: Side) -> Game {
   if run > max(width, height) { fail GameError.run_too_long }
   if kind == :hex and (width != run or height != run) { fail GameError.uneven_hex }
   if width * height > 32 { fail GameError.too_large }
+  if count_positions(kind, width, height) > max_positions { fail GameError.too_large }
 
   var bottom_row: Stones = 0
   for column in 0..width { bottom_row |= stone_at(column * height) }
-  game = Game { kind, width, height, run, bottom_row }
-  if game.position_count() > max_positions { fail GameError.too_large }
-  game
+  Game { kind, width, height, run, bottom_row }
+}
+
+// Either player may win any number of auctions, so this counts every way to fill the board.
+fn count_positions(kind: Kind, width: Side, height: Side) -> Int {
+  require width * height <= 32
+  claim never panics
+
+  if kind == :drop { ((2 << height) - 1).pow(width) } else { Int(3).pow(width * height) }
 }
 
 pub inline fn stone_at(cell: Cell) -> Stones { u64(1) << cell }
@@ -91,8 +99,11 @@ pub fn Game.stack_count(self) -> Int {
 // The number of ways to fill one stack, in part or in whole.
 pub fn Game.stack_states(self) -> Int { (2 << @stack_height()) - 1 }
 
-// Either player may win any number of auctions, so this counts every way to fill the stacks.
-pub fn Game.position_count(self) -> Int { @stack_states().pow(@stack_count()) }
+pub fn Game.position_count(self) -> Int {
+  claim result == @stack_states().power(@stack_count()) and result <= 1 << 32
+
+  count_positions(@kind, @width, @height)
+}
 
 // Whether a stone on this cell would be at the bottom of its stack, or on top of another.
 fn Game.is_supported(self, position: Position, cell: Cell) -> Bool {

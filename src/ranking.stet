@@ -2,6 +2,9 @@
 //
 // The board is cut into a small inner region and an outer one. Positions with the same outer stones
 // make a block, and a move in the outer region takes a whole block to another, item for item.
+part proofs/ranking
+
+import ./counting_sort { Order }
 import ./game { Game, Position }
 
 // Enough that a block's setup is cheap, and few enough that most moves are between blocks.
@@ -24,51 +27,50 @@ pub fn Ranking.rank(self, position: Position) -> Int {
 //
 // A filling's code has a digit for each stack. An empty stack is 0, and a stone on top of the digit
 // d makes it 2d + 1 for X or 2d + 2 for O.
-pub type Region {
-  first_stack: Int,
-  end_stack: Int,
-  stack_height: Int,
-  radix: u32,
-  code_by_rank: List<u32>,
-  rank_by_code: List<u32>,
-  layer_starts: List<Int>,
-}
+pub type Region { first_stack: Int, end_stack: Int, stack_height: Int, radix: u32, codes: Order }
 
 fn Region.new(game: Game, first_stack: Int, end_stack: Int) -> Region {
-  radix = u32(game.stack_states())
-  size = game.stack_states().pow(end_stack - first_stack)
-  cell_count = (end_stack - first_stack) * game.stack_height()
+  require 0 <= first_stack <= end_stack <= game.stack_count()
 
-  // This is a counting sort of the codes.
-  var stone_counts = List.filled(size, u8(0)), layer_starts = List.filled(cell_count + 2, 0)
-  for code in 0..size {
+  (radix, stack_height) = (u32(game.stack_states()), game.stack_height())
+  stacks = end_stack - first_stack
+  proof power_grows_with_exponent(radix, stacks, game.stack_count())
+  prove Int(radix).power(stacks) <= game.position_count()
+  prove stacks * stack_height <= 32
+
+  var stone_counts = List.filled(Int(radix).pow(stacks), u8(0))
+  for code in 1..stone_counts.size {
+    invariant every done in 0..code {
+      stone_counts[done] == stones_of(done, radix) and stone_counts[done] <= stacks * stack_height
+    }
+
+    proof stones_fit_their_stacks(code, radix, stacks, stack_height)
     stone_counts[code] = stone_counts[code / radix] + u8(stones_in(u32(code) % radix))
-    layer_starts[stone_counts[code] + 1] += 1
   }
 
-  for layer in 1..layer_starts.size { layer_starts[layer] += layer_starts[layer - 1] }
-
-  var next_rank = copy layer_starts
-  var code_by_rank = List.filled(size, u32(0)), rank_by_code = List.filled(size, u32(0))
-  for code, layer in stone_counts {
-    code_by_rank[next_rank[layer]] = u32(code)
-    rank_by_code[code] = u32(next_rank[layer])
-    next_rank[layer] += 1
-  }
-
-  stack_height = game.stack_height()
-  Region { first_stack, end_stack, stack_height, radix, code_by_rank, rank_by_code, layer_starts }
+  codes = Order.new(stone_counts, layer_count: stacks * stack_height + 1)
+  Region { first_stack, end_stack, stack_height, radix, codes }
 }
 
-inline fn stones_in(digit: u32) -> Int { (digit + 1).bit_width() - 1 }
+inline fn stones_in(digit: u32) -> Int {
+  claim if digit < 1023 { result == height_of(digit) }
 
-pub fn Region.size(self) -> Size { @code_by_rank.size }
+  stones = (digit + 1).bit_width() - 1
+  proof if digit < 1023 {
+    height_is_a_logarithm(digit, stones)
+    height_is_a_logarithm(digit, max(stones - 1, 0))
+  }
 
-pub fn Region.layer_count(self) -> Int { @layer_starts.size - 1 }
+  stones
+}
+
+pub fn Region.size(self) -> Size { @codes.item_by_rank.size }
+
+pub fn Region.layer_count(self) -> Int { @codes.layer_starts.size - 1 }
 
 // The first rank that has this many stones, and the first that has more.
 pub fn Region.layer(self, stones: Int) -> (Int, Int) {
-  (@layer_starts[stones], @layer_starts[stones + 1])
+  (@codes.layer_starts[stones], @codes.layer_starts[stones + 1])
 }
 
 fn Region.rank(self, position: Position) -> Int {
@@ -83,12 +85,12 @@ fn Region.rank(self, position: Position) -> Int {
     code = code * @radix + digit
   }
 
-  @rank_by_code[code]
+  @codes.rank_by_item[code]
 }
 
 // Returns the region's stones, on an otherwise empty board.
 pub fn Region.position(self, rank: Int) -> Position {
-  var position = Position {}, rest = @code_by_rank[rank]
+  var position = Position {}, rest = @codes.item_by_rank[rank]
   for stack in @first_stack..@end_stack {
     digit = rest % @radix
     rest /= @radix
@@ -107,13 +109,13 @@ pub fn Region.position(self, rank: Int) -> Position {
 
 // For each stack that has room, calls `visit` with the ranks after X's move and O's move there.
 pub inline fn Region.each_move(self, rank: Int, visit: fn(u32, u32)) {
-  code = @code_by_rank[rank]
+  code = @codes.item_by_rank[rank]
   var rest = code, place = 1
   for _ in @first_stack..@end_stack {
     digit = rest % @radix
     if stones_in(digit) < @stack_height {
       after_x = code + (digit + 1) * place
-      visit(@rank_by_code[after_x], @rank_by_code[after_x + place])
+      visit(@codes.rank_by_item[after_x], @codes.rank_by_item[after_x + place])
     }
 
     rest /= @radix
