@@ -2,25 +2,45 @@
 //
 // The board is cut into a small inner region and an outer one. Positions with the same outer stones
 // make a block, and a move in the outer region takes a whole block to another, item for item.
-part proofs/codes
+part proofs/codes, proofs/ranking
 
 import ./counting_sort { Order }
-import ./game { Game, Position, Side }
+import ./game { Cell, Game, Position, Side, same_cells_same_stones }
 import ./player { Player }
 
 // Enough that a block's setup is cheap, and few enough that most moves are between blocks.
 const min_block_size = 200
 
-pub data Ranking { inner: Region, outer: Region }
+pub type Ranking { pub readonly inner: Region, pub readonly outer: Region }
+  claim @inner.game == @outer.game and @inner.end_cell() == @outer.first_cell()
+  claim @inner.first_cell() == 0 and @outer.end_cell() == @inner.game.cell_count()
+  claim @outer.size() * @inner.size() == @inner.game.position_count()
 
 pub fn Ranking.new(game: Game) -> Ranking {
+  claim result.inner.game == game
+
   var cut = 1
   while cut < game.stack_count() and game.stack_states().pow(cut) < min_block_size { cut += 1 }
+  proof power_of_sum(game.stack_states(), game.stack_count() - cut, cut)
   Ranking { inner: Region.new(game, 0, cut), outer: Region.new(game, cut, game.stack_count()) }
 }
 
 pub fn Ranking.rank(self, position: Position) -> Int {
-  @outer.rank(position) * @inner.size() + @inner.rank(position)
+  spec size = @inner.size()
+  claim never panics
+
+  // No two positions share a rank, since a rank gives its position back.
+  claim 0 <= result < @inner.game.position_count() and result / size < @outer.size()
+  claim if @inner.game.is_valid(position) { @position(result / size, result % size) == position }
+
+  (block, offset) = (@outer.rank(position), @inner.rank(position))
+  proof if @inner.game.is_valid(position) {
+    same_cells_same_stones(@position(block, offset).x, position.x)
+    same_cells_same_stones(@position(block, offset).o, position.o)
+  }
+
+  prove (block + 1) * size <= @outer.size() * size
+  block * @inner.size() + offset
 }
 
 // All the ways to fill some of the board's stacks, ranked by their number of stones. Those with the
@@ -195,18 +215,51 @@ fn with_stack(below: Position, bottom: Size, digit: u32) -> Position {
   position
 }
 
-// For each stack that has room, calls `visit` with the ranks after X's move and O's move there.
-pub inline fn Region.each_move(self, rank: Int, visit: fn(u32, u32)) {
-  code = @codes.item_by_rank[rank]
-  var rest = code, place = 1
-  for _ in @first_stack..@end_stack {
+// A move in a region: the rank before it, and the ranks after X makes it and after O does.
+pub data Move { before: u32, after_x: u32, after_o: u32, cell: ProofOnly<Cell> }
+
+// Returns a move for each stack that has room.
+pub fn Region.moves(self, rank: Int) -> List<Move> {
+  require 0 <= rank < @size()
+  claim never panics
+  claim @has_moves(result, rank, rank + 1)
+
+  (code, ranks) = (@codes.item_by_rank[rank], @codes.rank_by_item[..])
+  var moves = List<Move>(), rest = code, place = 1
+  moves.reserve(@end_stack - @first_stack)
+  for stack in @first_stack..@end_stack {
+    invariant place == Int(@radix).power(stack - @first_stack)
+    invariant every later in stack..@end_stack {
+      @digit(code, later - @first_stack) == @digit(rest, later - stack)
+    }
+
+    invariant every move in moves { move.before == rank and @allows(move) }
+    invariant every cell: Cell {
+      if cell < stack * @stack_height and @is_move(rank, cell) {
+        any move in moves { move.cell == cell }
+      }
+    }
+
+    proof stack_is_on_the_board(self, stack)
+    proof a_stack_has_one_move(self, rank, stack)
+    proof power_grows_with_exponent(@radix, stack - @first_stack, @end_stack - @first_stack)
     digit = rest % @radix
+    prove digit == @digit(code, stack - @first_stack)
     if stones_in(digit) < @stack_height {
+      proof a_code_follows_a_move(self, rank, stack, :x)
+      proof a_code_follows_a_move(self, rank, stack, :o)
       after_x = code + (digit + 1) * place
-      visit(@codes.rank_by_item[after_x], @codes.rank_by_item[after_x + place])
+      moves.push(Move {
+        before: u32(rank),
+        after_x: ranks[after_x],
+        after_o: ranks[after_x + place],
+        cell: proof_only(@top(rank, stack)),
+      })
     }
 
     rest /= @radix
     place *= @radix
   }
+
+  moves
 }

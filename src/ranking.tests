@@ -13,12 +13,14 @@ test "each rank is a different position, and its moves lead to the ranks that th
     position = Position { x: outer.x | inner.x, o: outer.o | inner.o }
     expect ranking.rank(position) == rank
 
-    var reached = List<(Int, Int)>()
-    ranking.inner.each_move(offset, (x, o) => reached.push((rank - offset + x, rank - offset + o)))
-    ranking.outer.each_move(block, (x, o) => {
-      reached.push((x * block_size + offset, o * block_size + offset))
+    inner_moves = ranking.inner.moves(offset)
+      .map(move => { (rank - offset + move.after_x, rank - offset + move.after_o) })
+
+    outer_moves = ranking.outer.moves(block).map(move => {
+      (move.after_x * block_size + offset, move.after_o * block_size + offset)
     })
 
+    reached = inner_moves + outer_moves
     expect reached == plain_rules.moves(game, position).map(cell => {
       (ranking.rank(position.with_stone(:x, cell)), ranking.rank(position.with_stone(:o, cell)))
     })

@@ -4,7 +4,7 @@ import parallel
 import ./auction { Chips }
 import ./game { Game, Position }
 import ./player { Player }
-import ./ranking { Ranking, Region }
+import ./ranking { Move, Ranking, Region }
 import ./threshold { Stakes, Threshold, already_won, out_of_reach }
 
 const blocks_per_task = 32
@@ -36,20 +36,12 @@ pub fn Solution.to_win(self, position: Position, player: Player) -> Threshold {
   @thresholds[@ranking.rank(@game.seen_by(player, position))]
 }
 
-// A move in the inner region, by its offsets in a block.
-type InnerMove { before: u32, after_x: u32, after_o: u32 }
-
-type InnerLayer { first: Int, end: Int, moves: List<InnerMove> }
+type InnerLayer { first: Int, end: Int, moves: List<Move> }
 
 fn InnerLayer.new(inner: Region, stones: Int) -> InnerLayer {
   (first, end) = inner.layer(stones)
-  var moves = List<InnerMove>()
-  for offset in first..end {
-    inner.each_move(offset, (after_x, after_o) => {
-      moves.push(InnerMove { before: u32(offset), after_x, after_o })
-    })
-  }
-
+  var moves = List<Move>()
+  for offset in first..end { moves.append(inner.moves(offset)) }
   InnerLayer { first, end, moves }
 }
 
@@ -94,10 +86,10 @@ fn BlockSolver.solve_layer(self, first_block: Int, edit layer: [Threshold], late
 
       // The last layer's blocks end with full boards, where X has no move left to win by.
       if later.is_empty() { if_lost[first_full..].fill(@lost) }
-      @outer.each_move(block, (after_x, after_o) => {
-        keep_lower(edit if_won, later[(after_x - first_later) * size..][..size])
-        keep_higher(edit if_lost, later[(after_o - first_later) * size..][..size])
-      })
+      for move in @outer.moves(block) {
+        keep_lower(edit if_won, later[(move.after_x - first_later) * size..][..size])
+        keep_higher(edit if_lost, later[(move.after_o - first_later) * size..][..size])
+      }
 
       @finish_block(@outer.position(block), edit if_won, edit if_lost, edit blocks[at..at + size])
     }
