@@ -107,6 +107,8 @@ pub fn Region.layer_count(self) -> Int { @codes.layer_starts.size - 1 }
 
 // The first rank that has this many stones, and the first that has more.
 pub fn Region.layer(self, stones: Int) -> (Int, Int) {
+  require 0 <= stones < @layer_count()
+
   (@codes.layer_starts[stones], @codes.layer_starts[stones + 1])
 }
 

@@ -128,3 +128,8 @@ pub proof fn a_mirror_swaps_the_winner(game: Game, position: Position) {
     a_mirror_has_the_same_moves(game, position, game.mirrored_cell(cell))
   }
 }
+
+pub proof fn a_mirror_is_valid(game: Game, position: Position) {
+  require game.is_valid(position)
+  claim game.is_valid(game.seen_by(:o, position))
+}

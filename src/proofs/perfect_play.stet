@@ -50,7 +50,7 @@ proof fn moves_fill_cells(game: Game, position: Position, player: Player) {
 }
 
 pub spec fn Aim.is_covered_by(self, position: Position, stakes: Stakes) -> Bool {
-  stakes.if_won.fits(@total) and every cell: Cell {
+  stakes.if_won.is_at_most(out_of_reach(@total)) and every cell: Cell {
     if @game.is_move(position, cell) { stakes.covers(@stakes_on(position, cell)) }
   }
 }

@@ -15,6 +15,12 @@ pub spec fn Region.layer_of(self, rank: Int) -> Int {
   @codes.keys[@codes.item_by_rank[rank]]
 }
 
+pub spec fn Region.layer_start(self, stones: Int) -> Int {
+  require 0 <= stones <= @layer_count()
+
+  @codes.layer_starts[stones]
+}
+
 // The move is legal, and its ranks are those that the rules lead to, in the next layer.
 pub spec fn Region.allows(self, move: Move) -> Bool {
   @is_move(move.before, move.cell)
