@@ -2,7 +2,7 @@
 part proofs/advice
 
 import ./auction { Bid, Purses, Sale }
-import ./game { Cell, Outcome, Position }
+import ./game { Cell, Outcome, Position, a_move_fills_one_cell }
 import ./perfect_play { Goal }
 import ./player { Player }
 import ./solver { Solution }
@@ -15,6 +15,18 @@ pub fn State.after_move(self, player: Player, cell: Cell) -> State {
   State { position: @position.with_stone(player, cell), purses: @purses }
 }
 
+pub spec fn State.fits(self, solution: Solution) -> Bool {
+  solution.game.is_valid(@position) and @purses.total() == solution.total
+}
+
+pub spec fn State.is_in_play(self, solution: Solution) -> Bool {
+  @fits(solution) and solution.game.outcome(@position) is none
+}
+
+pub spec fn State.can_force(self, solution: Solution, player: Player, goal: Goal) -> Bool {
+  solution.aim(player, goal).can_force(@position, @purses)
+}
+
 // The best result that a player can force.
 pub table Prospect | worth: Int {
   loss             | 0
@@ -22,8 +34,17 @@ pub table Prospect | worth: Int {
   win              | 2
 }
 
+// Every threshold that the program states or plays by comes from here.
 pub fn needed(solution: Solution, position: Position, player: Player, goal: Goal) -> Threshold {
-  // The rules decide a finished game, so that the guarantee doesn't rest on the table here.
+  spec aim = solution.aim(player, goal)
+  claim never panics
+  claim terminates
+  claim if solution.game.is_valid(position) { result == aim.fewest_chips(position) }
+
+  proof unfold aim.fewest_chips(position)
+  proof perfect_play.a_draw_denies_a_win(solution.aim(player, :draw), position)
+
+  // The rules decide a finished game, since the table is only proved for one that goes on.
   if solution.game.outcome(position) is some(outcome) {
     return if meets(outcome, player, goal) { already_won } else { out_of_reach(solution.total) }
   }
@@ -34,6 +55,34 @@ pub fn needed(solution: Solution, position: Position, player: Player, goal: Goal
   }
 }
 
+// With a stated threshold a player can force that goal, and with any fewer chips they can't.
+pub proof fn stated_thresholds_are_exact(solution: Solution, state: State, player: Player) {
+  require state.fits(solution)
+  claim needed(solution, state.position, player, :win).is_met(state.purses, player)
+    == state.can_force(solution, player, :win)
+  claim needed(solution, state.position, player, :draw).is_met(state.purses, player)
+    == state.can_force(solution, player, :draw)
+  claim if state.can_force(solution, player, :win) { state.can_force(solution, player, :draw) }
+
+  perfect_play.thresholds_are_exact(solution.aim(player, :win), state.position, state.purses)
+  perfect_play.thresholds_are_exact(solution.aim(player, :draw), state.position, state.purses)
+  perfect_play.a_draw_needs_no_more(solution.aim(player, :win), state.position, 32)
+}
+
+// Just when a player is short of the threshold for a win, the opponent can be sure to stop them.
+pub proof fn a_player_who_is_short_can_be_stopped(
+  solution: Solution,
+  state: State,
+  player: Player,
+) {
+  require state.fits(solution)
+  claim needed(solution, state.position, player, :win).is_met(state.purses, player)
+    != state.can_force(solution, player.opponent(), :draw)
+
+  perfect_play.a_draw_denies_a_win(solution.aim(player.opponent(), :draw), state.position)
+  stated_thresholds_are_exact(solution, state, player.opponent())
+}
+
 fn meets(outcome: Outcome, player: Player, goal: Goal) -> Bool {
   match outcome {
     :won_by(winner) => winner == player
@@ -42,23 +91,32 @@ fn meets(outcome: Outcome, player: Player, goal: Goal) -> Bool {
 }
 
 pub fn prospect(solution: Solution, state: State, player: Player) -> Prospect {
+  // The verdict is exactly what the player can force.
+  claim if state.fits(solution) { (result == :win) == state.can_force(solution, player, :win) }
+  claim if state.fits(solution) {
+    (result != :loss) == state.can_force(solution, player, :draw)
+  }
+
+  proof if state.fits(solution) { stated_thresholds_are_exact(solution, state, player) }
   if needed(solution, state.position, player, :win).is_met(state.purses, player) { return :win }
   if needed(solution, state.position, player, :draw).is_met(state.purses, player) { return :draw }
   :loss
 }
 
-// Returns a bid that keeps the player's prospect, whatever the reply. The game mustn't be over.
+// Returns a bid that keeps the player's prospect, whatever the reply.
 pub fn best_bid(solution: Solution, state: State, player: Player) -> Bid {
-  require state.purses.total() == solution.total
+  proved require state.is_in_play(solution)
+  claim never panics
+  claim terminates
 
   // The advice never bids more than the player holds.
   claim state.purses.allows(player, result)
-  claim if prospect(solution, state, player) == :win {
-    secures(solution, state, player, result, :win)
-  }
 
-  claim if prospect(solution, state, player) == :draw {
-    secures(solution, state, player, result, :draw)
+  // Whatever the player can force, this bid forces it.
+  claim every aimed_at: Goal {
+    if state.can_force(solution, player, aimed_at) {
+      solution.aim(player, aimed_at).is_forced_by(state.position, state.purses, result)
+    }
   }
 
   (position, purses) = (state.position, state.purses)
@@ -76,32 +134,43 @@ pub fn best_bid(solution: Solution, state: State, player: Player) -> Bid {
     min(price, unbeatable)
   }
 
+  proof stated_thresholds_are_exact(solution, state, player)
+
   // A player with no safe bid offers what the move is worth, and hopes for a mistake.
   bid = stakes.safe_bid(purses, player, wanted)
     else return Bid { chips: min(wanted, purses.chips(player)), offers_token: has_token }
 
-  proof safe_bid_secures(stakes, solution, state, player, bid, goal)
+  proof a_safe_bid_is_enough(solution, state, player, bid, goal)
   bid
 }
 
 fn stakes_at(solution: Solution, position: Position, player: Player, goal: Goal) -> Stakes {
+  spec aim = solution.aim(player, goal)
+  proved require solution.game.is_in_play(position)
   claim result.threshold() == needed(solution, position, player, goal)
-  claim covers_moves(result, solution, position, player, goal, has_token: true)
-  claim covers_moves(result, solution, position, player, goal, has_token: false)
+  claim result == aim.stakes(position)
 
   var if_won = out_of_reach(solution.total), if_lost = already_won
-  for cell in solution.game.moves(position) {
+  moves = solution.game.moves(position)
+  proof perfect_play.stakes_cover_just_the_moves(aim, position, aim.stakes(position))
+  for done, cell in moves {
+    spec so_far = Stakes { if_won, if_lost }
+
+    invariant aim.stakes(position).covers(so_far)
+      and if_won.is_at_most(out_of_reach(solution.total))
+    invariant every earlier in moves[..done] { so_far.covers(aim.stakes_on(position, earlier)) }
+
+    proof a_move_fills_one_cell(solution.game, position, player, cell)
+    proof a_move_fills_one_cell(solution.game, position, player.opponent(), cell)
     (own, other) = (position.with_stone(player, cell), position.with_stone(player.opponent(), cell))
     if_won = if_won.lower(needed(solution, own, player, goal))
     if_lost = if_lost.higher(needed(solution, other, player, goal))
   }
 
-  // The solver isn't proved, so each entry is checked against its successors before it's relied on.
   stakes = Stakes { if_won, if_lost }
-  if stakes.threshold() != needed(solution, position, player, goal) {
-    panic("a stored threshold doesn't follow from those after it")
-  }
-
+  proof perfect_play.stakes_cover_just_the_moves(aim, position, stakes)
+  prove stakes == aim.stakes(position)
+  proof unfold aim.fewest_chips(position)
   stakes
 }
 
@@ -113,13 +182,27 @@ fn wins_at_once(solution: Solution, position: Position, player: Player, cell: Ce
   solution.game.outcome(position.with_stone(player, cell)) == :won_by(player)
 }
 
-// Returns the move for a player who has won the auction and paid. The game mustn't be over.
+// Returns the move for a player who has won the auction and paid.
 pub fn best_move(solution: Solution, state: State, player: Player) -> Cell {
+  proved require state.is_in_play(solution)
+  claim never panics
+  claim terminates
+
   // The move is legal, and no other leaves a better prospect.
   claim solution.game.moves(state.position).has(result)
   claim every cell in solution.game.moves(state.position) {
     prospect(solution, state.after_move(player, cell), player).worth
       <= prospect(solution, state.after_move(player, result), player).worth
+  }
+
+  // If any move would force a goal, this one does.
+  claim every goal: Goal {
+    sale = Sale { winner: player, purses: state.purses }
+    if solution.aim(player, goal).can_force_after(state.position, sale) {
+      state.after_move(player, result).can_force(solution, player, goal)
+    }
+  } by {
+    the_best_prospect_is_enough(solution, state, player, result, goal)
   }
 
   moves = solution.game.moves(state.position)

@@ -126,7 +126,10 @@ pub fn Game.moves(self, position: Position) -> List<Cell> {
 
 // Returns none while the game goes on.
 pub fn Game.outcome(self, position: Position) -> Outcome? {
-  claim result == @ending(position)
+  claim never panics
+  claim terminates
+  claim result == @ending(position) by { unfold @ending(position) }
+  claim if result is none { not @is_full(position) }
 
   if @has_won(:x, position.x) { return :won_by(:x) }
   if @has_won(:o, position.o) { return :won_by(:o) }

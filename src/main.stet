@@ -42,6 +42,12 @@ table UsageError  | message: Str {
 }
 
 fn solve_from(name: Str, options: Options) -> (Solution, Position) {
+  claim if succeeds {
+    result.0.game.is_valid(result.1) and result.0.game.outcome(result.1) is none
+  }
+
+  claim if succeeds { result.0.total == options.chips }
+
   game = notation.parse_game(name)
   position = if options.board is some(rows) {
     notation.parse_position(game, rows)
@@ -55,6 +61,13 @@ fn solve_from(name: Str, options: Options) -> (Solution, Position) {
 
 // Whatever the command line leaves out is as in the fair purses.
 fn starting_state(solution: Solution, position: Position, seat: Seat) -> State {
+  claim if succeeds {
+    result.position == position and result.purses.total() == solution.total
+  }
+
+  claim if succeeds and seat.purse is some(asked) { result.purses.chips(seat.side) == asked }
+  claim if succeeds and seat.token is some(holder) { result.purses.token == holder }
+
   fair = fairness.fairest_split(solution, position).purses
   chips = seat.purse else fair.chips(seat.side)
   if chips > solution.total { fail UsageError.purse_too_large }

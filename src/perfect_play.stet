@@ -111,25 +111,14 @@ pub spec fn Aim.stakes_below(self, position: Position, end: Int) -> Stakes {
 // With the threshold a player can force the goal, and with any fewer chips they can't.
 pub proof fn thresholds_are_exact(aim: Aim, position: Position, purses: Purses) {
   require purses.total() == aim.total
-  decreases (aim.game.empty_cells(position), 1)
+  decreases (aim.game.empty_cells(position), 2)
   claim aim.fewest_chips(position).is_met(purses, aim.player) == aim.can_force(position, purses)
 
   unfold aim.fewest_chips(position)
   unfold aim.can_force(position, purses)
   if aim.game.ending(position) is not none { return }
   stakes = aim.stakes(position)
-  prove every sale: Sale {
-    if sale.purses.total() == aim.total {
-      threshold.has_enough_after(stakes, sale, aim.player) == aim.can_force_after(position, sale)
-    }
-  } by {
-    stakes_are_exact(aim, position, sale)
-  }
-
-  prove every bid: Bid {
-    aim.is_forced_by(position, purses, bid) == threshold.is_safe(stakes, purses, aim.player, bid)
-  }
-
+  safe_bids_force_the_goal(aim, position, purses)
   if stakes.threshold().is_met(purses, aim.player) {
     prove stakes.safe_bid(purses, aim.player, 0) is some(bid)
       and aim.is_forced_by(position, purses, bid)

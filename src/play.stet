@@ -4,7 +4,7 @@ import io
 import sha256
 import ./advice { State }
 import ./auction { Bid, Purses, Sale }
-import ./game { Cell, Game, Outcome, Position }
+import ./game { Cell, Game, Outcome, Position, a_move_fills_one_cell }
 import ./notation { bid_text, board_text, cell_name, purses_text }
 import ./player { Player }
 import ./solver { Solution }
@@ -19,11 +19,15 @@ const instructions = """
   """
 
 pub fn play_match(solution: Solution, start: State, person: Player) {
+  proved require start.fits(solution)
+
   game = solution.game
   Console.print("{notation.game_title(game)}. You are {person.letter}.\n{instructions}")
 
   var state = start, input = io.stdin()
   loop {
+    invariant state.fits(solution)
+
     Console.print("\n{board_text(game, state.position)}\n\nPurses: {purses_text(state.purses)}")
     if game.outcome(state.position) is some(outcome) {
       Console.print(outcome_text(outcome, person))
@@ -39,11 +43,15 @@ pub fn play_match(solution: Solution, start: State, person: Player) {
     }
 
     Console.print("{sale.winner.letter} plays {cell_name(game, cell)}.")
+    proof a_move_fills_one_cell(game, state.position, sale.winner, cell)
     state = state.after_move(sale.winner, cell)
   }
 }
 
 fn hold_auction(solution: Solution, state: State, person: Player, edit input: io.Reader) -> Sale {
+  proved require state.is_in_play(solution)
+  claim if succeeds { result.purses.total() == solution.total }
+
   // The computer seals one bid, before the person is asked for theirs, and that's the bid it makes.
   claim seal.calls.size <= 1
   claim before ask_bid(_, _, _) { seal returned _ }
@@ -108,6 +116,8 @@ fn ask_bid(purses: Purses, person: Player, edit input: io.Reader) -> Bid {
 }
 
 fn ask_move(game: Game, position: Position, edit input: io.Reader) -> Cell {
+  claim if succeeds { game.is_move(position, result) }
+
   loop {
     if notation.parse_move(game, position, ask("Your move: ", edit input)) is some(cell) {
       return cell

@@ -80,6 +80,8 @@ fn head_starts_table(solution: Solution, position: Position) -> Text {
 
 // What a player can force with these purses, and the bid and move that do it.
 pub fn suggestion(solution: Solution, state: State, player: Player) -> Text {
+  proved require state.is_in_play(solution)
+
   verdict = match advice.prospect(solution, state, player) {
     :win => "can force a win"
     :draw => "can force a draw, but not a win"
@@ -99,6 +101,8 @@ pub fn suggestion(solution: Solution, state: State, player: Player) -> Text {
 
 // A player who has spent the token on a tie may need a different move.
 fn plan_text(solution: Solution, state: State, player: Player, bid: Bid) -> Text {
+  proved require state.is_in_play(solution)
+
   move = move_after_paying(solution, state, player, bid, state.purses.token)
   plan = "If that wins the auction, play {move}"
   if not bid.offers_token { return "{plan}." }
@@ -113,6 +117,8 @@ fn move_after_paying(
   bid: Bid,
   token: Player,
 ) -> Text {
+  proved require state.is_in_play(solution)
+
   purses = Purses.split(solution.total, player, state.purses.chips(player) - bid.chips, token)
   cell_name(solution.game, advice.best_move(solution, State { ..state, purses }, player))
 }

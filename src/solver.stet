@@ -5,7 +5,7 @@ part proofs/solver
 import parallel
 import ./auction { Chips }
 import ./game { Cell, Game, Position, a_mirror_is_valid }
-import ./perfect_play { Aim, o_needs_what_x_does_in_the_mirror, stakes_cover_just_the_moves }
+import ./perfect_play { Aim, Goal, o_needs_what_x_does_in_the_mirror, stakes_cover_just_the_moves }
 import ./player { Player }
 import ./ranking { Move, Ranking, Region, each_move_is_in_one_region, only_the_last_layer_is_full }
 import ./threshold { Stakes, Threshold, already_won, out_of_reach }
@@ -46,23 +46,25 @@ pub fn solve(game: Game, total: Chips) -> Solution {
   Solution { game, total, ranking, thresholds }
 }
 
+pub spec fn Solution.aim(self, player: Player, goal: Goal) -> Aim {
+  Aim { game: @game, total: @total, player, goal }
+}
+
 pub fn Solution.to_win(self, position: Position, player: Player) -> Threshold {
-  spec aim = Aim { game: @game, total: @total, player, goal: :win }
+  spec aim = @aim(player, :win)
   claim never panics
   claim terminates
   claim result.fits(@total)
 
   // The table has the threshold of perfect play, for any game that isn't over.
-  claim if @game.is_valid(position) and @game.ending(position) is none {
-    result == aim.fewest_chips(position)
-  }
+  claim if @game.is_in_play(position) { result == aim.fewest_chips(position) }
 
   rank = @ranking.rank(@game.seen_by(player, position))
   proof {
     target = Target { ranking: @ranking, total: @total }
     unfold target.entry(rank)
     unfold target.answer(rank / target.block_size(), rank % target.block_size())
-    if player == :o and @game.is_valid(position) and @game.ending(position) is none {
+    if player == :o and @game.is_in_play(position) {
       unfold @game.ending(position)
       a_mirror_is_valid(@game, position)
       o_needs_what_x_does_in_the_mirror(aim, position)

@@ -11,7 +11,7 @@ pub fn follow_advice(
   player: Player,
   replies: [Reply],
 ) -> Outcome? {
-  require start.purses.total() == solution.total
+  proved require start.fits(solution)
 
   // With at least the threshold for a win, a match that's played to its end is won.
   claim if result is some(outcome)
@@ -25,120 +25,85 @@ pub fn follow_advice(
     outcome != :won_by(player.opponent())
   }
 
-  var state = start, current = prospect(solution, start, player)
-  spec promised = current
+  proof stated_thresholds_are_exact(solution, start, player)
+  var state = start
   for reply in replies {
-    invariant state.purses.total() == solution.total
-    invariant current == prospect(solution, state, player) and current.worth >= promised.worth
+    invariant state.keeps_goals_of(start, solution, player)
 
     if solution.game.outcome(state.position) is not none { break }
-    (state, current) = try follow_for_one_turn(solution, state, player, reply)
+    state = try follow_for_one_turn(solution, state, player, reply)
   }
 
   solution.game.outcome(state.position)
 }
 
-// Returns the state after the turn, and the player's prospect there.
-fn follow_for_one_turn(
-  solution: Solution,
-  state: State,
-  player: Player,
-  reply: Reply,
-) -> (State, Prospect)? {
-  require state.purses.total() == solution.total
-  claim if result is some((next, later)) {
-    next.purses.total() == solution.total
-      and later == prospect(solution, next, player)
-      and later.worth >= prospect(solution, state, player).worth
-  }
+fn follow_for_one_turn(solution: Solution, state: State, player: Player, reply: Reply) -> State? {
+  proved require state.is_in_play(solution)
+  claim if result is some(next) { next.keeps_goals_of(state, solution, player) }
 
   if not state.purses.allows(player.opponent(), reply.bid) { return none }
   sale = state.purses.settle(player, best_bid(solution, state, player), reply.bid)
-  prove if prospect(solution, state, player) == :win {
-    keeps_goal(solution, state.position, sale, player, :win)
-  }
-
-  prove if prospect(solution, state, player) == :draw {
-    keeps_goal(solution, state.position, sale, player, :draw)
-  }
-
   paid = State { ..state, purses: sale.purses }
   cell = if sale.winner == player { best_move(solution, paid, player) } else { reply.cell }
   if sale.winner != player and not solution.game.moves(state.position).has(cell) { return none }
-  next = paid.after_move(sale.winner, cell)
-  (next, prospect(solution, next, player))
+  proof a_move_fills_one_cell(solution.game, state.position, sale.winner, cell)
+  paid.after_move(sale.winner, cell)
 }
 
-// Whatever the reply to this bid, the player can still meet the goal's threshold after the move.
-pub spec fn secures(
-  solution: Solution,
-  state: State,
-  player: Player,
-  bid: Bid,
-  goal: Goal,
-) -> Bool {
-  every reply: Bid {
-    if state.purses.allows(player.opponent(), reply) {
-      keeps_goal(solution, state.position, state.purses.settle(player, bid, reply), player, goal)
-    }
+// The player can still force whatever they could earlier.
+pub spec fn State.keeps_goals_of(self, earlier: State, solution: Solution, player: Player) -> Bool {
+  @fits(solution) and every goal: Goal {
+    if earlier.can_force(solution, player, goal) { @can_force(solution, player, goal) }
   }
 }
 
-// After this sale, the player has a move that meets the goal's threshold, or the opponent has no
-// move that puts it out of reach.
-pub spec fn keeps_goal(
-  solution: Solution,
-  position: Position,
-  sale: Sale,
-  player: Player,
-  goal: Goal,
-) -> Bool {
-  moves = solution.game.moves(position)
-  if sale.winner == player {
-    any cell in moves {
-      needed(solution, position.with_stone(player, cell), player, goal).is_met(sale.purses, player)
-    }
-  } else {
-    every cell in moves {
-      needed(solution, position.with_stone(player.opponent(), cell), player, goal)
-        .is_met(sale.purses, player)
-    }
-  }
-}
-
-// The player has a move that needs no more than `if_won`, unless that's out of reach, and none of
-// the opponent's moves leaves them needing more than `if_lost`.
-spec fn covers_moves(
-  stakes: Stakes,
-  solution: Solution,
-  position: Position,
-  player: Player,
-  goal: Goal,
-  has_token: Bool,
-) -> Bool {
-  (if_won, if_lost) = (stakes.if_won.chips(has_token), stakes.if_lost.chips(has_token))
-  moves = solution.game.moves(position)
-  has_own_move = any cell in moves {
-    needed(solution, position.with_stone(player, cell), player, goal).chips(has_token) <= if_won
-  }
-
-  (has_own_move or if_won > solution.total) and every cell in moves {
-    needed(solution, position.with_stone(player.opponent(), cell), player, goal).chips(has_token)
-      <= if_lost
-  }
-}
-
-proof fn safe_bid_secures(
-  stakes: Stakes,
+proof fn a_safe_bid_is_enough(
   solution: Solution,
   state: State,
   player: Player,
   bid: Bid,
   goal: Goal,
 ) {
-  require state.purses.total() == solution.total
-  require threshold.is_safe(stakes, state.purses, player, bid)
-  require covers_moves(stakes, solution, state.position, player, goal, has_token: true)
-  require covers_moves(stakes, solution, state.position, player, goal, has_token: false)
-  claim secures(solution, state, player, bid, goal)
+  spec aim = solution.aim(player, goal)
+
+  require state.fits(solution)
+  require threshold.is_safe(aim.stakes(state.position), state.purses, player, bid)
+
+  claim aim.is_forced_by(state.position, state.purses, bid)
+  claim solution.aim(player, :draw).is_forced_by(state.position, state.purses, bid)
+
+  perfect_play.a_draw_needs_no_more(aim, state.position, 32)
+  perfect_play.safe_bids_force_the_goal(aim, state.position, state.purses)
+  perfect_play.safe_bids_force_the_goal(solution.aim(player, :draw), state.position, state.purses)
+}
+
+proof fn the_best_prospect_is_enough(
+  solution: Solution,
+  state: State,
+  player: Player,
+  best: Cell,
+  goal: Goal,
+) {
+  spec sale = Sale { winner: player, purses: state.purses }
+
+  require state.fits(solution), solution.game.is_move(state.position, best)
+  require every cell in solution.game.moves(state.position) {
+    prospect(solution, state.after_move(player, cell), player).worth
+      <= prospect(solution, state.after_move(player, best), player).worth
+  }
+
+  claim if solution.aim(player, goal).can_force_after(state.position, sale) {
+    state.after_move(player, best).can_force(solution, player, goal)
+  }
+
+  a_move_fills_one_cell(solution.game, state.position, player, best)
+  prove every cell in solution.game.moves(state.position) {
+    if state.after_move(player, cell).can_force(solution, player, goal) {
+      state.after_move(player, best).can_force(solution, player, goal)
+    }
+  } by {
+    a_move_fills_one_cell(solution.game, state.position, player, cell)
+  }
+
+  unfold solution.aim(player, goal).can_force_after(state.position, sale)
 }

@@ -32,6 +32,10 @@ pub spec fn Game.ending(self, position: Position) -> Outcome? {
   if @is_full(position) { :drawn } else { none }
 }
 
+pub spec fn Game.is_in_play(self, position: Position) -> Bool {
+  @is_valid(position) and @ending(position) is none
+}
+
 pub spec fn Game.empty_cells(self, position: Position) -> Int {
   opaque
 

@@ -1,7 +1,26 @@
 // Ties the stakes of an auction to the moves that may follow it.
 part of perfect_play
 
-pub proof fn stakes_are_exact(aim: Aim, position: Position, sale: Sale) {
+pub proof fn safe_bids_force_the_goal(aim: Aim, position: Position, purses: Purses) {
+  spec stakes = aim.stakes(position)
+
+  require purses.total() == aim.total
+  decreases (aim.game.empty_cells(position), 1)
+
+  claim every bid: Bid {
+    aim.is_forced_by(position, purses, bid) == threshold.is_safe(stakes, purses, aim.player, bid)
+  }
+
+  prove every sale: Sale {
+    if sale.purses.total() == aim.total {
+      threshold.has_enough_after(stakes, sale, aim.player) == aim.can_force_after(position, sale)
+    }
+  } by {
+    stakes_are_exact(aim, position, sale)
+  }
+}
+
+proof fn stakes_are_exact(aim: Aim, position: Position, sale: Sale) {
   require sale.purses.total() == aim.total
   decreases (aim.game.empty_cells(position), 0)
   claim threshold.has_enough_after(aim.stakes(position), sale, aim.player)
@@ -76,4 +95,33 @@ proof fn stakes_cover_moves_below(aim: Aim, position: Position, other: Stakes, e
 
   unfold aim.stakes_below(position, end)
   if end > 0 { stakes_cover_moves_below(aim, position, other, end - 1) }
+}
+
+// What can force a win can force a draw.
+pub proof fn a_draw_needs_no_more(aim: Aim, position: Position, end: Int) {
+  spec for_draw = Aim { ..aim, goal: :draw }
+
+  require 0 <= end <= 32
+  decreases (aim.game.empty_cells(position), end)
+
+  claim for_draw.stakes_below(position, end).if_won
+    .is_at_most(aim.stakes_below(position, end).if_won)
+  claim for_draw.stakes_below(position, end).if_lost
+    .is_at_most(aim.stakes_below(position, end).if_lost)
+  claim if end == 32 {
+    for_draw.fewest_chips(position).is_at_most(aim.fewest_chips(position))
+  }
+
+  unfold aim.fewest_chips(position)
+  unfold for_draw.fewest_chips(position)
+  unfold aim.stakes_below(position, end)
+  unfold for_draw.stakes_below(position, end)
+  if end == 0 { return }
+  a_draw_needs_no_more(aim, position, end - 1)
+  if aim.game.is_move(position, end - 1) {
+    a_move_fills_one_cell(aim.game, position, aim.player, end - 1)
+    a_move_fills_one_cell(aim.game, position, aim.player.opponent(), end - 1)
+    a_draw_needs_no_more(aim, position.with_stone(aim.player, end - 1), 32)
+    a_draw_needs_no_more(aim, position.with_stone(aim.player.opponent(), end - 1), 32)
+  }
 }
