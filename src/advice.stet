@@ -83,6 +83,21 @@ pub proof fn a_player_who_is_short_can_be_stopped(
   stated_thresholds_are_exact(solution, state, player.opponent())
 }
 
+// With the threshold for a win the player won, and with the one for a draw they didn't lose.
+pub spec fn keeps_promise(
+  solution: Solution,
+  start: State,
+  player: Player,
+  outcome: Outcome,
+) -> Bool {
+  if needed(solution, start.position, player, :win).is_met(start.purses, player) {
+    return outcome == :won_by(player)
+  }
+
+  outcome != :won_by(player.opponent())
+    or not needed(solution, start.position, player, :draw).is_met(start.purses, player)
+}
+
 fn meets(outcome: Outcome, player: Player, goal: Goal) -> Bool {
   match outcome {
     :won_by(winner) => winner == player

@@ -1,4 +1,5 @@
 import codec
+import random
 import sha256
 import server/scenarios { CommandResult, becomes_true, run_command, start_command }
 
@@ -184,6 +185,28 @@ test "a person with the threshold can beat the computer, and one with a chip few
     expect run_command("{command} 6", input: "5\na1\n").stdout.ends_with("You win.\n")
     expect run_command("{command} 5", input: "5\n").stdout.ends_with("The computer wins.\n")
   })
+}
+
+test "the computer gets what it can force, against a person who bids and moves at random"
+    with scenarios {
+  (command, endings) = each(
+    ("row:2x3:3 --chips 11 --board x./../.. --purse 1 --token o", "The computer wins."),
+    ("tictactoe --chips 8 --as o --purse 3 --token x", "The computer wins."),
+    ("hex:3 --chips 6 --purse 3 --token o", "The computer wins."),
+    ("drop:3x3:3 --chips 6 --purse 3", "The computer wins. It's a draw."),
+  )
+
+  // Whatever isn't allowed at a prompt is passed over.
+  answers = "0 1 2 3 4 0* 1* 2* a1 a2 a3 b1 b2 b3 c1 c2 c3".words().list()
+  var rng = random.new(1)
+  with_tool(
+    () => for _ in 0..10 {
+      input = List.filled_by(400, _ => answers[rng.below(answers.size)]).join("\n")
+      played = run_command("play {command}", input: input)
+      expect played.exit_code == 0
+      expect played.stdout.lines().last() is some(ending) and endings.contains(ending)
+    }
+  )
 }
 
 test "with no chips, only the token counts" with scenarios {

@@ -4,8 +4,9 @@ import io
 import sha256
 import ./advice { State }
 import ./auction { Bid, Purses, Sale }
-import ./game { Cell, Game, Outcome, Position, a_move_fills_one_cell }
+import ./game { Cell, Game, Outcome, Position, a_game_in_play_has_room, a_move_fills_one_cell }
 import ./notation { bid_text, board_text, cell_name, purses_text }
+import ./perfect_play { Goal }
 import ./player { Player }
 import ./solver { Solution }
 
@@ -18,22 +19,47 @@ const instructions = """
   The computer bids first, and shows a seal, which is the SHA-256 of what it will reveal.
   """
 
-pub fn play_match(solution: Solution, start: State, person: Player) {
+pub fn play_match(solution: Solution, start: State, person: Player) fails Abandoned | io.Error {
+  spec computer = person.opponent()
   proved require start.fits(solution)
+
+  // Unless the input or the output gives out, the match gets to a result, with at most one auction
+  // for each empty cell.
+  claim never panics
+  claim hold_auction.calls.size <= solution.game.empty_cells(start.position)
+  claim if succeeds { outcome_text called }
+
+  // The computer wins if it starts with the threshold for a win, and doesn't lose with the one for
+  // a draw.
+  claim before outcome_text(outcome, reader) {
+    reader == person and advice.keeps_promise(solution, start, computer, outcome)
+  }
+
+  // The total number of chips never changes.
+  claim before purses_text(purses) { purses.x + purses.o == solution.total }
+
+  // Nothing outside the auction learns the computer's bid, or reads the person's.
+  claim never uses advice.best_bid except [hold_auction]
+  claim never uses ask except [ask_bid, ask_move]
+  claim never uses ask_bid except [hold_auction]
 
   game = solution.game
   Console.print("{notation.game_title(game)}. You are {person.letter}.\n{instructions}")
 
   var state = start, input = io.stdin()
   loop {
-    invariant state.fits(solution)
+    invariant state.keeps_goals_of(start, solution, computer)
+    invariant hold_auction.calls.size + game.empty_cells(state.position)
+      == game.empty_cells(start.position)
 
     Console.print("\n{board_text(game, state.position)}\n\nPurses: {purses_text(state.purses)}")
     if game.outcome(state.position) is some(outcome) {
+      proof advice.kept_goals_are_met(solution, start, state, computer, outcome)
       Console.print(outcome_text(outcome, person))
       return
     }
 
+    proof a_game_in_play_has_room(game, state.position)
     sale = hold_auction(solution, state, person, edit input)
     state.purses = sale.purses
     cell = if sale.winner == person {
@@ -51,11 +77,21 @@ pub fn play_match(solution: Solution, start: State, person: Player) {
 fn hold_auction(solution: Solution, state: State, person: Player, edit input: io.Reader) -> Sale {
   proved require state.is_in_play(solution)
   claim if succeeds { result.purses.total() == solution.total }
+  claim every goal: Goal {
+    if succeeds and state.can_force(solution, person.opponent(), goal) {
+      solution.aim(person.opponent(), goal).can_force_after(state.position, result)
+    }
+  }
 
   // The computer seals one bid, before the person is asked for theirs, and that's the bid it makes.
   claim seal.calls.size <= 1
   claim before ask_bid(_, _, _) { seal returned _ }
   claim before Purses.settle(_, player, bid, _) { player != person and seal(bid) returned _ }
+  claim before Purses.settle(purses, _, _, reply) {
+    purses == state.purses and ask_bid returned reply
+  }
+
+  claim if succeeds { Purses.settle returned result }
   claim never uses Stdin except [ask_bid]
 
   // Until the person has bid, they're shown only the seal and a prompt that isn't told the bid.

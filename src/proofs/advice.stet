@@ -57,6 +57,22 @@ pub spec fn State.keeps_goals_of(self, earlier: State, solution: Solution, playe
   }
 }
 
+pub proof fn kept_goals_are_met(
+  solution: Solution,
+  start: State,
+  end: State,
+  player: Player,
+  outcome: Outcome,
+) {
+  require start.fits(solution), end.keeps_goals_of(start, solution, player)
+  require solution.game.outcome(end.position) == outcome
+  claim keeps_promise(solution, start, player, outcome)
+
+  stated_thresholds_are_exact(solution, start, player)
+  unfold solution.aim(player, :win).can_force(end.position, end.purses)
+  unfold solution.aim(player, :draw).can_force(end.position, end.purses)
+}
+
 proof fn a_safe_bid_is_enough(
   solution: Solution,
   state: State,

@@ -137,3 +137,14 @@ pub proof fn a_mirror_is_valid(game: Game, position: Position) {
   require game.is_valid(position)
   claim game.is_valid(game.seen_by(:o, position))
 }
+
+pub proof fn a_game_in_play_has_room(game: Game, position: Position) {
+  require not game.is_full(position)
+  claim game.empty_cells(position) > 0
+
+  prove every cell: Cell {
+    if game.is_move(position, cell) { game.empty_cells(position) > 0 }
+  } by {
+    a_move_fills_one_cell(game, position, :x, cell)
+  }
+}
