@@ -2,7 +2,7 @@
 part proofs/advice
 
 import ./auction { Bid, Purses, Sale }
-import ./game { Cell, Outcome, Position, a_move_fills_one_cell }
+import ./game { Cell, Outcome, Position, a_game_in_play_has_room, a_move_fills_one_cell }
 import ./perfect_play { Goal }
 import ./player { Player }
 import ./solver { Solution }
@@ -116,6 +116,50 @@ pub fn prospect(solution: Solution, state: State, player: Player) -> Prospect {
   if needed(solution, state.position, player, :win).is_met(state.purses, player) { return :win }
   if needed(solution, state.position, player, :draw).is_met(state.purses, player) { return :draw }
   :loss
+}
+
+// All the advice for one turn. A player who has spent the token on a tie may need a different move.
+pub data Plan { bid: Bid, move: Cell, move_if_token_spent: Cell }
+
+pub fn Plan.move_after(self, purses: Purses, sale: Sale) -> Cell {
+  if sale.purses.token == purses.token { @move } else { @move_if_token_spent }
+}
+
+pub fn best_plan(solution: Solution, state: State, player: Player) -> Plan {
+  proved require state.is_in_play(solution)
+  claim never panics
+  claim terminates
+  claim result.bid == best_bid(solution, state, player)
+
+  // However the bid wins, the plan has the best move for the purses that the auction really leaves.
+  claim every reply: Bid {
+    if state.purses.allows(player.opponent(), reply) {
+      sale = state.purses.settle(player, result.bid, reply)
+      if sale.winner == player {
+        result.move_after(state.purses, sale)
+          == best_move(solution, State { ..state, purses: sale.purses }, player)
+      }
+    }
+  }
+
+  bid = best_bid(solution, state, player)
+  move = move_after_paying(solution, state, player, bid, state.purses.token)
+  if not bid.offers_token { return Plan { bid, move, move_if_token_spent: move } }
+  move_if_token_spent = move_after_paying(solution, state, player, bid, player.opponent())
+  Plan { bid, move, move_if_token_spent }
+}
+
+fn move_after_paying(
+  solution: Solution,
+  state: State,
+  player: Player,
+  bid: Bid,
+  token: Player,
+) -> Cell {
+  proved require state.is_in_play(solution)
+
+  purses = Purses.split(solution.total, player, state.purses.chips(player) - bid.chips, token)
+  best_move(solution, State { ..state, purses }, player)
 }
 
 // Returns a bid that keeps the player's prospect, whatever the reply.

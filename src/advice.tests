@@ -115,5 +115,6 @@ test "the match that the proof is about reaches its end" {
   start = State { position: Position {}, purses: Purses { x: 53, o: 47, token: :o } }
   passes = List.filled(9, Reply { bid: Bid { chips: 0 }, cell: 0 })
   expect follow_advice(solution, start, :x, passes) == :won_by(:x)
-  expect follow_advice(solution, start, :x, passes[..2]) is none
+  expect follow_advice(solution, start, :x, passes[..2]) fails :out_of_replies
+  expect follow_advice(solution, start, :x, [Reply { bid: Bid { chips: 48 }, cell: 0 }]) fails :foul
 }

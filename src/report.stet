@@ -1,9 +1,8 @@
 // Words the solver's answers.
 import unicode
-import ./advice { State, needed }
-import ./auction { Bid, Purses }
+import ./advice { Plan, State, needed }
 import ./fairness { fairest_split }
-import ./game { Position }
+import ./game { Game, Position }
 import ./notation { board_text, cell_name, purses_text }
 import ./perfect_play { Goal }
 import ./player { Player }
@@ -82,43 +81,28 @@ fn head_starts_table(solution: Solution, position: Position) -> Text {
 pub fn suggestion(solution: Solution, state: State, player: Player) -> Text {
   proved require state.is_in_play(solution)
 
+  // The plan that's put into words is the one that the guarantee is about.
+  claim before plan_text(_, plan) { plan == advice.best_plan(solution, state, player) }
+
   verdict = match advice.prospect(solution, state, player) {
     :win => "can force a win"
     :draw => "can force a draw, but not a win"
     :loss => "loses against the best play, so no bid is safe"
   }
 
-  bid = advice.best_bid(solution, state, player)
   """
     {board_text(solution.game, state.position)}
 
     {thresholds_table(solution, state.position)}
     Purses: {purses_text(state.purses)} (* is the token). {player.letter} {verdict}.
-    Bid {notation.bid_text(bid)}. {plan_text(solution, state, player, bid)}
+    {plan_text(solution.game, advice.best_plan(solution, state, player))}
 
     """
 }
 
-// A player who has spent the token on a tie may need a different move.
-fn plan_text(solution: Solution, state: State, player: Player, bid: Bid) -> Text {
-  proved require state.is_in_play(solution)
-
-  move = move_after_paying(solution, state, player, bid, state.purses.token)
-  plan = "If that wins the auction, play {move}"
-  if not bid.offers_token { return "{plan}." }
-  after_tie = move_after_paying(solution, state, player, bid, player.opponent())
-  if after_tie == move { "{plan}." } else { "{plan}, or {after_tie} if it cost the token." }
-}
-
-fn move_after_paying(
-  solution: Solution,
-  state: State,
-  player: Player,
-  bid: Bid,
-  token: Player,
-) -> Text {
-  proved require state.is_in_play(solution)
-
-  purses = Purses.split(solution.total, player, state.purses.chips(player) - bid.chips, token)
-  cell_name(solution.game, advice.best_move(solution, State { ..state, purses }, player))
+fn plan_text(game: Game, plan: Plan) -> Text {
+  bid = notation.bid_text(plan.bid)
+  text = "Bid {bid}. If that wins the auction, play {cell_name(game, plan.move)}"
+  if plan.move_if_token_spent == plan.move { return "{text}." }
+  "{text}, or {cell_name(game, plan.move_if_token_spent)} if it cost the token."
 }

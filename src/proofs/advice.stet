@@ -4,50 +4,62 @@ part of advice
 // The opponent's part in one turn. The move only counts if the bid wins.
 pub data Reply { bid: Bid, cell: Cell }
 
-// Plays the advice against these replies. Returns none if they run out, or one breaks the rules.
-pub fn follow_advice(
-  solution: Solution,
-  start: State,
-  player: Player,
-  replies: [Reply],
-) -> Outcome? {
+pub type Interruption = out_of_replies | foul
+
+// Follows the plan that `advise` prints at each turn, as a person would, against these replies.
+pub fn follow_advice(solution: Solution, start: State, player: Player, replies: [Reply]) -> Outcome
+    fails Interruption {
   proved require start.fits(solution)
 
-  // With at least the threshold for a win, a match that's played to its end is won.
-  claim if result is some(outcome)
-      and needed(solution, start.position, player, :win).is_met(start.purses, player) {
-    outcome == :won_by(player)
-  }
+  // With at least the threshold for a win, the match is won. With the one for a draw, it isn't
+  // lost.
+  claim if succeeds { keeps_promise(solution, start, player, result) }
 
-  // With at least the threshold for a draw, it isn't lost.
-  claim if result is some(outcome)
-      and needed(solution, start.position, player, :draw).is_met(start.purses, player) {
-    outcome != :won_by(player.opponent())
-  }
+  // Unless the opponent breaks a rule, the match ends within a turn for each empty cell.
+  claim never panics
+  claim terminates
+  claim if replies.size >= solution.game.empty_cells(start.position) { succeeds or fails :foul }
 
-  proof stated_thresholds_are_exact(solution, start, player)
   var state = start
-  for reply in replies {
+  for turn, reply in replies {
     invariant state.keeps_goals_of(start, solution, player)
+    invariant turn + solution.game.empty_cells(state.position)
+      == solution.game.empty_cells(start.position)
 
     if solution.game.outcome(state.position) is not none { break }
-    state = try follow_for_one_turn(solution, state, player, reply)
+    state = follow_for_one_turn(solution, state, player, reply) else fail Interruption.foul
   }
 
-  solution.game.outcome(state.position)
+  outcome = solution.game.outcome(state.position) else {
+    proof a_game_in_play_has_room(solution.game, state.position)
+    fail Interruption.out_of_replies
+  }
+
+  proof kept_goals_are_met(solution, start, state, player, outcome)
+  outcome
 }
 
+// Returns none only if the opponent breaks a rule.
 fn follow_for_one_turn(solution: Solution, state: State, player: Player, reply: Reply) -> State? {
+  spec game = solution.game
   proved require state.is_in_play(solution)
-  claim if result is some(next) { next.keeps_goals_of(state, solution, player) }
+  claim if state.purses.allows(player.opponent(), reply.bid)
+      and game.is_move(state.position, reply.cell) {
+    result is not none
+  }
+
+  claim if result is some(next) {
+    next.keeps_goals_of(state, solution, player)
+      and game.empty_cells(next.position) == game.empty_cells(state.position) - 1
+  }
 
   if not state.purses.allows(player.opponent(), reply.bid) { return none }
-  sale = state.purses.settle(player, best_bid(solution, state, player), reply.bid)
-  paid = State { ..state, purses: sale.purses }
-  cell = if sale.winner == player { best_move(solution, paid, player) } else { reply.cell }
-  if sale.winner != player and not solution.game.moves(state.position).has(cell) { return none }
-  proof a_move_fills_one_cell(solution.game, state.position, sale.winner, cell)
-  paid.after_move(sale.winner, cell)
+  plan = best_plan(solution, state, player)
+  sale = state.purses.settle(player, plan.bid, reply.bid)
+  cell = if sale.winner == player { plan.move_after(state.purses, sale) } else { reply.cell }
+  if not solution.game.moves(state.position).has(cell) { return none }
+  proof a_move_fills_one_cell(game, state.position, sale.winner, cell)
+  State { ..state, purses: sale.purses }.after_move(sale.winner, cell)
 }
 
 // The player can still force whatever they could earlier.
