@@ -1,7 +1,8 @@
 // Finds the split of the chips that favors neither player.
-import ./advice { needed }
+import ./advice { State, needed }
 import ./auction { Purses }
 import ./game { Position }
+import ./player { Player }
 import ./solver { Solution }
 
 pub type Balance =
@@ -11,14 +12,68 @@ pub type Balance =
 
 pub data Split { purses: Purses, balance: Balance }
 
+spec fn can_win(solution: Solution, position: Position, purses: Purses, player: Player) -> Bool {
+  solution.aim(player, :win).can_force(position, purses)
+}
+
+spec fn is_fair(solution: Solution, position: Position, purses: Purses) -> Bool {
+  purses.total() == solution.total
+    and not can_win(solution, position, purses, :x)
+    and not can_win(solution, position, purses, :o)
+}
+
 pub fn fairest_split(solution: Solution, position: Position) -> Split {
+  proved require solution.game.is_valid(position)
+  claim result.purses.total() == solution.total
+
+  // Purses that are called fair are fair, and if any are, some are found.
+  claim if result.balance == :drawn { is_fair(solution, position, result.purses) }
+  claim every purses: Purses {
+    if is_fair(solution, position, purses) { result.balance == :drawn }
+  }
+
+  // On a knife edge, one chip takes the win from X to O.
+  claim if result.balance == :knife_edge {
+    chosen = result.purses
+    can_win(solution, position, chosen, :x)
+      and chosen.x > 0
+      and can_win(solution, position, Purses { ..chosen, x: chosen.x - 1, o: chosen.o + 1 }, :o)
+  }
+
+  // Otherwise only the token can matter.
+  claim if result.balance == :one_sided {
+    every purses: Purses {
+      if purses.total() == solution.total {
+        broke = Purses { ..purses, x: 0, o: solution.total }
+        can_win(solution, position, purses, :x) == can_win(solution, position, broke, :x)
+      }
+    }
+  }
+
   total = solution.total
   (x_wins, o_wins) = (needed(solution, position, :x, :win), needed(solution, position, :o, :win))
+
+  prove every purses: Purses {
+    if purses.total() == total {
+      x_wins.is_met(purses, :x) == can_win(solution, position, purses, :x)
+        and o_wins.is_met(purses, :o) == can_win(solution, position, purses, :o)
+    }
+  } by {
+    advice.stated_thresholds_are_exact(solution, State { position, purses }, :x)
+    advice.stated_thresholds_are_exact(solution, State { position, purses }, :o)
+  }
 
   // These run from X's poorest to X's richest, counting the token as half a chip.
   splits = List.filled_by(2 * (total + 1), step => {
     Purses.split(total, :x, step / 2, token: if step % 2 == 0 { :o } else { :x })
   })
+
+  prove every purses in splits { purses.total() == total }
+  prove every purses: Purses {
+    if purses.total() == total { splits.has(purses) }
+  } by {
+    prove splits[2 * purses.x + Int(purses.token == :x)] == purses
+  }
 
   drawn = splits.filter(purses => not x_wins.is_met(purses, :x) and not o_wins.is_met(purses, :o))
   if not drawn.is_empty() {
@@ -29,6 +84,11 @@ pub fn fairest_split(solution: Solution, position: Position) -> Split {
     if purses.x > 0 and purses.x == x_wins.chips(purses.token == :x) {
       return Split { purses, balance: :knife_edge }
     }
+  }
+
+  prove every token: Player { not (0 < x_wins.chips(token == :x) <= total) } by {
+    chips = x_wins.chips(token == :x)
+    prove splits.has(Purses { x: chips, o: total - chips, token })
   }
 
   Split { purses: splits[splits.size / 2], balance: :one_sided }

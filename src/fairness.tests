@@ -1,6 +1,5 @@
 import ./notation
 import ./plain_search { Search }
-import ./player
 
 test "each kind of balance means what it says, by a search of every purse" {
   (name, board) = each(
@@ -17,7 +16,7 @@ test "each kind of balance means what it says, by a search of every purse" {
   var for_x = Search { game, total, player: :x }, for_o = Search { game, total, player: :o }
   var winners = Map<Purses, Text>()
   for x in 0..=total {
-    for token in player.Player.all {
+    for token in Player.all {
       var names = ""
       if for_x.can_force(position, x, token == :x) { names.add("X") }
       if for_o.can_force(position, total - x, token == :o) { names.add("O") }
@@ -27,14 +26,21 @@ test "each kind of balance means what it says, by a search of every purse" {
 
   expect (balance == :drawn) == winners.values().has("")
   match balance {
-    :drawn => expect winners[purses] == ""
+    :drawn => {
+      expect winners[purses] == ""
+      fair = winners.keys().filter(other => winners[other] == "")
+      expect purses == fair.sorted_by(other => (other.x, other.token == :x))[fair.size / 2]
+    }
     :knife_edge => {
       expect winners[purses] == "X"
       expect winners[Purses { ..purses, x: purses.x - 1, o: purses.o + 1 }] == "O"
     }
-    :one_sided => expect winners.all(
-      (other, names) => names == winners[Purses { ..purses, token: other.token }]
-    )
+    :one_sided => {
+      expect winners.all(
+        (other, names) => names == winners[Purses { ..purses, token: other.token }]
+      )
+      expect (purses.x - purses.o).abs() <= 1
+    }
   }
 }
 

@@ -61,6 +61,7 @@ fn solve_from(name: Str, options: Options) -> (Solution, Position) {
 
 // Whatever the command line leaves out is as in the fair purses.
 fn starting_state(solution: Solution, position: Position, seat: Seat) -> State {
+  proved require solution.game.is_valid(position)
   claim if succeeds {
     result.position == position and result.purses.total() == solution.total
   }

@@ -2,7 +2,7 @@
 import unicode
 import ./advice { Plan, State, needed }
 import ./fairness { fairest_split }
-import ./game { Game, Position }
+import ./game { Game, Position, a_move_fills_one_cell }
 import ./notation { board_text, cell_name, purses_text }
 import ./perfect_play { Goal }
 import ./player { Player }
@@ -10,6 +10,8 @@ import ./solver { Solution }
 
 // The thresholds and the fair purses of a position, and what a head start there would be worth.
 pub fn summary(solution: Solution, position: Position) -> Text {
+  proved require solution.game.is_valid(position)
+
   game = solution.game
   chips = solution.total.with_noun("chip", "chips")
   """
@@ -51,6 +53,8 @@ fn thresholds_table(solution: Solution, position: Position) -> Text {
 }
 
 fn fair_purses_text(solution: Solution, position: Position) -> Text {
+  proved require solution.game.is_valid(position)
+
   split = fairest_split(solution, position)
   purses = "{purses_text(split.purses)} (* is the token)"
   match split.balance {
@@ -62,8 +66,11 @@ fn fair_purses_text(solution: Solution, position: Position) -> Text {
 }
 
 fn head_starts_table(solution: Solution, position: Position) -> Text {
+  proved require solution.game.is_valid(position)
+
   var rows: List<List<Text>> = [["Given a free X on", "the fairest purses are"]]
   for cell in solution.game.moves(position) {
+    proof a_move_fills_one_cell(solution.game, position, :x, cell)
     split = fairest_split(solution, position.with_stone(:x, cell))
     purses = match split.balance {
       :drawn => purses_text(split.purses)
