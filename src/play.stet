@@ -44,7 +44,7 @@ pub fn play_match(solution: Solution, start: State, person: Player) fails Abando
   claim never uses ask_bid except [hold_auction]
 
   game = solution.game
-  Console.print("{notation.game_title(game)}. You are {person.letter}.\n{instructions}")
+  say("{notation.game_title(game)}. You are {person.letter}.\n{instructions}")
 
   var state = start, input = io.stdin()
   loop {
@@ -52,10 +52,10 @@ pub fn play_match(solution: Solution, start: State, person: Player) fails Abando
     invariant hold_auction.calls.size + game.empty_cells(state.position)
       == game.empty_cells(start.position)
 
-    Console.print("\n{board_text(game, state.position)}\n\nPurses: {purses_text(state.purses)}")
+    say("\n{board_text(game, state.position)}\n\nPurses: {purses_text(state.purses)}")
     if game.outcome(state.position) is some(outcome) {
       proof advice.kept_goals_are_met(solution, start, state, computer, outcome)
-      Console.print(outcome_text(outcome, person))
+      say(outcome_text(outcome, person))
       return
     }
 
@@ -68,7 +68,7 @@ pub fn play_match(solution: Solution, start: State, person: Player) fails Abando
       advice.best_move(solution, state, sale.winner)
     }
 
-    Console.print("{sale.winner.letter} plays {cell_name(game, cell)}.")
+    say("{sale.winner.letter} plays {cell_name(game, cell)}.")
     proof a_move_fills_one_cell(game, state.position, sale.winner, cell)
     state = state.after_move(sale.winner, cell)
   }
@@ -114,27 +114,29 @@ fn hold_auction(solution: Solution, state: State, person: Player, edit input: io
 // Prints a commitment to the bid, and returns the text that opens it.
 fn seal(bid: Bid) -> Text {
   // All that's shown is the secret's hash.
-  claim io.printed() == "Seal: {codec.hex(sha256.sha256(result))}\n"
+  claim if succeeds { io.printed() == "Seal: {codec.hex(sha256.sha256(result))}\n" }
 
   // The secret has at least 96 fresh random bits, or the person could hash every bid to find it.
-  claim any Random.bytes(_) returned salt {
-    salt.size >= 12 and result == "{bid_text(bid)} {codec.hex(salt)}"
+  claim if succeeds {
+    any Random.bytes(_) returned salt {
+      salt.size >= 12 and result == "{bid_text(bid)} {codec.hex(salt)}"
+    }
   }
 
   secret = "{bid_text(bid)} {codec.hex(Random.bytes(12))}"
-  Console.print("Seal: {codec.hex(sha256.sha256(secret))}")
+  say("Seal: {codec.hex(sha256.sha256(secret))}")
   secret
 }
 
 fn open_seal(computer: Player, bid: Bid, secret: Str) {
-  Console.print("{computer.letter} bid {bid_text(bid)}, sealed as '{secret}'.")
+  say("{computer.letter} bid {bid_text(bid)}, sealed as '{secret}'.")
 }
 
 fn announce_sale(purses: Purses, bid: Bid, reply: Bid, sale: Sale) {
   price = max(bid.chips, reply.chips).with_noun("chip", "chips")
   token = if sale.purses.token == purses.token { "" } else { " and the token" }
   contest = if bid.chips == reply.chips { "tie" } else { "auction" }
-  Console.print("{sale.winner.letter} wins the {contest}, and pays {price}{token}.")
+  say("{sale.winner.letter} wins the {contest}, and pays {price}{token}.")
 }
 
 fn ask_bid(purses: Purses, person: Player, edit input: io.Reader) -> Bid {
@@ -145,8 +147,8 @@ fn ask_bid(purses: Purses, person: Player, edit input: io.Reader) -> Bid {
   loop {
     match notation.parse_bid(ask("Your bid (0 to {chips}{star}): ", edit input)) {
       some(bid) if purses.allows(person, bid) => return bid
-      some(bid) if bid.chips <= chips => Console.print("You don't hold the token.")
-      else => Console.print("Bid a whole number from 0 to {chips}.")
+      some(bid) if bid.chips <= chips => say("You don't hold the token.")
+      else => say("Bid a whole number from 0 to {chips}.")
     }
   }
 }
@@ -159,21 +161,22 @@ fn ask_move(game: Game, position: Position, edit input: io.Reader) -> Cell {
       return cell
     }
 
-    Console.print(
-      "Play one of {game.moves(position).map(cell => cell_name(game, cell)).join(" ")}."
-    )
+    say("Play one of {game.moves(position).map(cell => cell_name(game, cell)).join(" ")}.")
   }
 }
 
 fn ask(prompt: Str, edit input: io.Reader) -> Text {
   io.write_stdout(prompt)
   line = input.read_line() else {
-    Console.print("")
+    say("")
     fail Abandoned {}
   }
 
   line.trim().utf8_lossy()
 }
+
+// Unlike Console.print, this fails if the line is lost, so that main can choose the exit code.
+fn say(line: Str) { io.write_stdout("{line}\n") }
 
 fn outcome_text(outcome: Outcome, person: Player) -> Str {
   match outcome {

@@ -19,3 +19,13 @@ expect_line '^for X to win +552 +553$'
 # Someone who never bids loses four auctions running.
 printf '0\n0\n0\n0\n' | "$PROGRAM" play hex:4 > out
 expect_line '^The computer wins\.$'
+
+# Each command exits with 1 if nobody reads its output. Descriptor 4 is a pipe with no reader.
+mkfifo pipe
+exec 3<> pipe 4> pipe 3<&-
+for command in solve advise play; do
+  status=0
+  printf '0\n0\n' | "$PROGRAM" "$command" hex:2 >&4 2> out || status=$?
+  [ "$status" = 1 ] || { echo "$command exited with $status after its output was closed"; exit 1; }
+  expect_line '^bidding: "standard output"'
+done
