@@ -29,6 +29,8 @@ pub fn Purses.split(total: Chips, player: Player, chips: Chips, token: Player) -
 pub fn Purses.total(self) -> Chips { @x + @o }
 
 pub fn Purses.chips(self, player: Player) -> Chips {
+  claim result == if player == :x { @x } else { @o }
+
   match player {
     :x => @x
     :o => @o
@@ -36,6 +38,10 @@ pub fn Purses.chips(self, player: Player) -> Chips {
 }
 
 pub fn Purses.allows(self, player: Player, bid: Bid) -> Bool {
+  // A player may bid all that they hold, and nothing more.
+  claim if bid.chips > @chips(player) { not result }
+  claim if bid.chips <= @chips(player) { result == not (bid.offers_token and @token != player) }
+
   bid.chips <= @chips(player) and (@token == player or not bid.offers_token)
 }
 
@@ -50,6 +56,12 @@ pub fn Purses.settle(self, player: Player, bid: Bid, reply: Bid) -> Sale {
   // The higher bid wins, and goes to the loser.
   claim if bid.chips != reply.chips { (result.winner == player) == (bid.chips > reply.chips) }
   claim result.purses.chips(result.winner) == @chips(result.winner) - max(bid.chips, reply.chips)
+
+  // The token's holder wins a tie just when they offered it.
+  claim if bid.chips == reply.chips {
+    (result.winner == @token)
+      == if @token == player { bid.offers_token } else { reply.offers_token }
+  }
 
   // The token changes hands just when its holder wins a tie.
   claim (result.purses.token != @token) == (bid.chips == reply.chips and result.winner == @token)

@@ -1,6 +1,6 @@
 // The board games, on bitboards. Nothing here knows whose turn it is, since an auction decides
 // that.
-part proofs/game
+part proofs/game, proofs/lines
 
 import ./player { Player }
 
@@ -39,6 +39,9 @@ pub type Game {
 } where width * height <= 32
   claim if @kind == :hex { @width == @height }
   claim count_positions(@kind, @width, @height) <= max_positions
+  claim every cell in 0..64 {
+    has_bit(@bottom_row, cell) == (cell < @width * @height and cell % @height == 0)
+  }
 
 pub fn Game.new(kind: Kind, width: Side, height: Side, run: Side) -> Game {
   if run > max(width, height) { fail GameError.run_too_long }
@@ -47,7 +50,18 @@ pub fn Game.new(kind: Kind, width: Side, height: Side, run: Side) -> Game {
   if count_positions(kind, width, height) > max_positions { fail GameError.too_large }
 
   var bottom_row: Stones = 0
-  for column in 0..width { bottom_row |= stone_at(column * height) }
+  for column in 0..width {
+    invariant every cell in 0..64 {
+      has_bit(bottom_row, cell) == (cell < column * height and cell % height == 0)
+    }
+
+    prove every cell in column * height..column * height + height {
+      cell % height == cell - column * height
+    }
+
+    bottom_row |= stone_at(column * height)
+  }
+
   Game { kind, width, height, run, bottom_row }
 }
 
@@ -175,6 +189,9 @@ pub fn Game.has_won(self, player: Player, stones: Stones) -> Bool {
   claim never panics
   claim terminates
 
+  // Except in Hex, a player has won just when they have a straight run that's long enough.
+  claim if @kind != :hex and @is_on_board(stones) { result == @has_line(stones) }
+
   match @kind {
     :row | :drop => @has_run(stones)
     :hex => @joins_left_to_right(if player == :x { stones } else { @transposed(stones) })
@@ -183,12 +200,35 @@ pub fn Game.has_won(self, player: Player, stones: Stones) -> Bool {
 
 // Each pass keeps the stones that end a run which is one longer, in each of four directions.
 fn Game.has_run(self, stones: Stones) -> Bool {
+  claim if @is_on_board(stones) { result == @has_line(stones) }
+
   var upward = stones, across = stones, rising = stones, falling = stones
-  for _ in 1..@run {
+  proof each_stone_is_a_line(self, stones)
+  for length in 1..@run {
+    invariant @are_line_ends(upward, stones, Line { right: 0, up: 1, length })
+    invariant @are_line_ends(across, stones, Line { right: 1, up: 0, length })
+    invariant @are_line_ends(rising, stones, Line { right: 1, up: 1, length })
+    invariant @are_line_ends(falling, stones, Line { right: 1, up: -1, length })
+
+    proof {
+      a_step_extends_lines(self, upward, stones, Line { right: 0, up: 1, length })
+      a_step_extends_lines(self, across, stones, Line { right: 1, up: 0, length })
+      a_step_extends_lines(self, rising, stones, Line { right: 1, up: 1, length })
+      a_step_extends_lines(self, falling, stones, Line { right: 1, up: -1, length })
+    }
+
     upward = stones & @up(upward)
     across = stones & @right(across)
     rising = stones & @right(@up(rising))
     falling = stones & @right(@down(falling))
+  }
+
+  proof {
+    a_line_has_an_end(self, upward, stones, Line { right: 0, up: 1, length: @run })
+    a_line_has_an_end(self, across, stones, Line { right: 1, up: 0, length: @run })
+    a_line_has_an_end(self, rising, stones, Line { right: 1, up: 1, length: @run })
+    a_line_has_an_end(self, falling, stones, Line { right: 1, up: -1, length: @run })
+    unfold @has_line(stones)
   }
 
   upward | across | rising | falling != 0

@@ -28,6 +28,17 @@ test "every full Hex board has exactly one winner" {
   }
 }
 
+test "every set of stones in Hex wins just when it has a path" {
+  set_time_limit(120s)
+  (side, player) = (each(1..=4), each(Player.all))
+  game = Game.new(:hex, side, side, side)
+  for number in 0..1 << game.cell_count() {
+    stones = u64(number)
+    position = if player == :x { Position { x: stones } } else { Position { o: stones } }
+    expect game.has_won(player, stones) == (plain_rules.outcome(game, position) == :won_by(player))
+  }
+}
+
 test "a run doesn't wrap from the top of one column to the bottom of the next" {
   game = Game.new(:row, 3, 3, 3)
   expect game.has_won(:x, 0b000_111_000)

@@ -56,6 +56,14 @@ fn follow_for_one_turn(solution: Solution, state: State, player: Player, reply: 
   if not state.purses.allows(player.opponent(), reply.bid) { return none }
   plan = best_plan(solution, state, player)
   sale = state.purses.settle(player, plan.bid, reply.bid)
+
+  // The bid keeps each goal within reach, and so does the move that follows.
+  prove every goal: Goal {
+    if state.can_force(solution, player, goal) {
+      solution.aim(player, goal).can_force_after(state.position, sale)
+    }
+  }
+
   cell = if sale.winner == player { plan.move_after(state.purses, sale) } else { reply.cell }
   if not solution.game.moves(state.position).has(cell) { return none }
   proof a_move_fills_one_cell(game, state.position, sale.winner, cell)
