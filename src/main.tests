@@ -102,6 +102,20 @@ test "advise says what a purse can force, and how" with scenarios {
   })
 }
 
+test "what the command line leaves out is as in the fair purses" with scenarios {
+  (options, purses) = each(
+    ("", "X 1, O 7*"),
+    ("--as o", "X 1, O 7*"),
+    ("--token x", "X 1*, O 7"),
+    ("--purse 8", "X 8, O 0*"),
+    ("--as o --purse 3", "X 5, O 3*"),
+  )
+  with_tool(() => {
+    advised = run_command("advise row:3x1:2 --chips 8 --board .x. {options}")
+    expect advised.stdout.contains("Purses: {purses} (")
+  })
+}
+
 // The lines of a match from its first purses on, without the boards and the random seals.
 fn dialogue(output: Str) -> List<Text> {
   output.lines()[4..]

@@ -1,5 +1,6 @@
 import random
 import ./auction { Bid, Purses }
+import ./plain_search { Search }
 
 test "the printed plan keeps the prospect, however the auction is won" {
   game = notation.parse_game("drop:4x3:3")
@@ -39,4 +40,43 @@ fn check_plan(solution: Solution, state: State, player: Player) -> Text {
   }
 
   plan
+}
+
+fn fewest_by_search(edit search: Search, position: Position, has_token: Bool) -> Text {
+  for chips in 0..=search.total {
+    if search.can_force(position, chips, has_token) { return "{chips}" }
+  }
+
+  "never"
+}
+
+test "the printed thresholds and verdicts are those that a search of every purse finds" {
+  (name, board) =
+    each(("tictactoe", "oo./..x/..."), ("drop:3x3:3", ".../.../.x."), ("row:3x1:3", "xo."))
+  (game, total, player) = (notation.parse_game(name), each(0..=6), each(Player.all))
+  (solution, position) = (solver.solve(game, total), notation.parse_position(game, board))
+  var wins = Search { game, total, player }
+  var draws = Search { game, total, player, accepts_draw: true }
+
+  rows = summary(solution, position).lines().map(line => line.words().list().join(" "))
+  for goal in ["win", "draw"] {
+    edit search = if goal == "win" { wins } else { draws }
+    chips = [true, false].map(has_token => fewest_by_search(edit search, position, has_token))
+    expect rows.has("for {player.letter} to {goal} {chips.join(" ")}")
+  }
+
+  for chips in 0..=total {
+    for token in Player.all {
+      verdict = if wins.can_force(position, chips, token == player) {
+        "can force a win."
+      } else if draws.can_force(position, chips, token == player) {
+        "can force a draw, but not a win."
+      } else {
+        "loses against the best play, so no bid is safe."
+      }
+
+      state = State { position, purses: Purses.split(total, player, chips, token) }
+      expect suggestion(solution, state, player).contains("{player.letter} {verdict}\nBid ")
+    }
+  }
 }

@@ -1,3 +1,4 @@
+import ./game { Kind }
 import ./notation
 import ./plain_search { Search }
 
@@ -46,4 +47,16 @@ test "the endgames of tables with millions of positions agree with a search of e
     ("drop:5x4:4", "...../..x../oxo.x/xooxo"),
   )
   check_against_search(name, board, 6)
+}
+
+// The proof of the solver is about its answers, and doesn't say that it gives any.
+test "every board with up to a million positions gets solved" {
+  set_time_limit(120s)
+  (kind, width, height) = (each(Kind.all), each(1..=9), each(1..=9))
+  game = Game.new(kind, width, height, max(width, height)) catch _ { return }
+  if game.position_count() > 1_000_000 { return }
+
+  // An empty board is the same for both players, so less than half the chips can't be sure to win.
+  needed = solve(game, auction.max_chips).to_win(Position {}, :x)
+  expect needed.with_token >= auction.max_chips / 2
 }
