@@ -114,6 +114,8 @@ pub fn Game.stack_count(self) -> Int {
 pub fn Game.stack_states(self) -> Int { (2 << @stack_height()) - 1 }
 
 pub fn Game.position_count(self) -> Int {
+  claim never panics
+  claim terminates
   claim result == @stack_states().power(@stack_count()) and result <= 1 << 32
 
   count_positions(@kind, @width, @height)

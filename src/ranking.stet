@@ -17,10 +17,11 @@ pub type Ranking { pub readonly inner: Region, pub readonly outer: Region }
   claim @outer.size() * @inner.size() == @inner.game.position_count()
 
 pub fn Ranking.new(game: Game) -> Ranking {
+  claim never panics
   claim result.inner.game == game
 
   var cut = 1
-  while cut < game.stack_count() and game.stack_states().pow(cut) < min_block_size { cut += 1 }
+  while cut < game.stack_count() and count_fillings(game, cut) < min_block_size { cut += 1 }
   proof power_of_sum(game.stack_states(), game.stack_count() - cut, cut)
   Ranking { inner: Region.new(game, 0, cut), outer: Region.new(game, cut, game.stack_count()) }
 }
@@ -66,38 +67,49 @@ pub type Region {
 
 fn Region.new(game: Game, first_stack: Int, end_stack: Int) -> Region {
   require 0 <= first_stack <= end_stack <= game.stack_count()
+  claim never panics
   claim result.game == game
   claim result.first_stack == first_stack and result.end_stack == end_stack
 
   (radix, stack_height) = (u32(game.stack_states()), game.stack_height())
   stacks = end_stack - first_stack
-  proof power_grows_with_exponent(radix, stacks, game.stack_count())
-  prove Int(radix).power(stacks) <= game.position_count()
   prove stacks * stack_height <= 32
 
-  var stone_counts = List.filled(Int(radix).pow(stacks), u8(0))
+  var stone_counts = List.filled(count_fillings(game, stacks), u8(0))
   for code in 1..stone_counts.size {
     invariant every done in 0..code {
       stone_counts[done] == stones_of(done, radix) and stone_counts[done] <= stacks * stack_height
     }
 
     proof stones_fit_their_stacks(code, radix, stacks, stack_height)
-    stone_counts[code] = stone_counts[code / radix] + u8(stones_in(u32(code) % radix))
+    stone_counts[code] = stone_counts[code / radix] + u8(stones_in(u32(code % radix)))
   }
 
   codes = Order.new(stone_counts, layer_count: stacks * stack_height + 1)
   Region { game, first_stack, end_stack, stack_height, radix, codes }
 }
 
-inline fn stones_in(digit: u32) -> Int {
-  claim if digit < 1023 { result == height_of(digit) }
+fn count_fillings(game: Game, stacks: Int) -> Int {
+  require 0 <= stacks <= game.stack_count()
+  claim never panics
+  claim result == game.stack_states().power(stacks) and result <= 1 << 32
 
-  stones = (digit + 1).bit_width() - 1
-  proof if digit < 1023 {
-    height_is_a_logarithm(digit, stones)
-    height_is_a_logarithm(digit, max(stones - 1, 0))
+  radix = game.stack_states()
+  prove 1 <= radix.power(stacks) <= 1 << 32 by {
+    power_grows_with_exponent(radix, stacks, game.stack_count())
+    prove radix.power(stacks) <= game.position_count()
   }
 
+  radix.pow(stacks)
+}
+
+inline fn stones_in(digit: u32) -> Int {
+  require digit < 1023
+  claim result == height_of(digit)
+
+  stones = (digit + 1).bit_width() - 1
+  proof height_is_a_logarithm(digit, stones)
+  proof height_is_a_logarithm(digit, max(stones - 1, 0))
   stones
 }
 

@@ -4,7 +4,7 @@ part proofs/solver
 
 import parallel
 import ./auction { Chips }
-import ./game { Cell, Game, Position, a_mirror_is_valid }
+import ./game { Cell, Game, Position, a_mirror_is_valid, stones_on_the_board_are_small }
 import ./perfect_play { Aim, Goal, o_needs_what_x_does_in_the_mirror, stakes_cover_just_the_moves }
 import ./player { Player }
 import ./ranking { Move, Ranking, Region, each_move_is_in_one_region, only_the_last_layer_is_full }
@@ -18,10 +18,14 @@ pub type Solution {
   ranking: Ranking,
   thresholds: List<Threshold>,
 }
+  // There's one entry for each position, however many chips there are, and each is right.
   claim @ranking.inner.game == @game and @thresholds.size == @game.position_count()
   claim Target { ranking: @ranking, total: @total }.is_solved(@thresholds, 0)
 
 pub fn solve(game: Game, total: Chips) -> Solution {
+  // Every game that's allowed gets solved, if there's enough memory.
+  claim never panics
+  claim terminates
   claim result.game == game and result.total == total
 
   ranking = Ranking.new(game)
@@ -78,6 +82,7 @@ type InnerLayer { first: Int, end: Int, moves: List<Move> }
 
 fn InnerLayer.new(inner: Region, stones: Int) -> InnerLayer {
   require 0 <= stones < inner.layer_count()
+  claim never panics
   claim (result.first, result.end) == inner.layer(stones)
   claim inner.has_moves(result.moves, result.first, result.end)
 
@@ -116,6 +121,7 @@ type BlockSolver {
   claim lists_wins(@x_has_won, @outer.game, :x) and lists_wins(@o_has_won, @outer.game, :o)
 
 fn BlockSolver.new(ranking: Ranking, total: Chips) -> BlockSolver {
+  claim never panics
   claim identical(result.target, Target { ranking, total })
 
   inner = ranking.inner
@@ -131,6 +137,7 @@ fn BlockSolver.new(ranking: Ranking, total: Chips) -> BlockSolver {
 }
 
 fn winning_sets(game: Game, player: Player) -> List<Bool> {
+  claim never panics
   claim lists_wins(result, game, player)
 
   parallel.filled_by(1 << game.cell_count(), stones => game.has_won(player, u64(stones)))
@@ -141,7 +148,8 @@ fn BlockSolver.solve_layer(self, stones: Int, edit layer: [Threshold], later: [T
   spec first_rank = @outer.layer_start(stones) * @target.block_size()
   spec end_rank = @outer.layer_start(stones + 1) * @target.block_size()
   proved require 0 <= stones < @outer.layer_count() and first_rank + layer.size == end_rank
-  proved require @target.is_solved(later, end_rank)
+  proved require @target.is_solved_to_the_end(later, end_rank)
+  claim never panics
   claim @target.is_solved(layer, first_rank)
 
   size = @inner_positions.size
@@ -167,7 +175,8 @@ fn BlockSolver.solve_blocks(
   proved require 0 <= stones < @outer.layer_count() and blocks.size % block_size == 0
   proved require @outer.layer_start(stones) <= first_block
   proved require first_block * block_size + blocks.size <= end_block * block_size
-  proved require @target.is_solved(later, end_block * block_size)
+  proved require @target.is_solved_to_the_end(later, end_block * block_size)
+  claim never panics
   claim @target.is_solved(blocks, first_block * block_size)
 
   size = @inner_positions.size
@@ -196,7 +205,8 @@ inline fn BlockSolver.start_block(
   proved require if_won.size == block_size and if_lost.size == block_size
   proved require 0 <= block < @outer.size() and stones == @outer.layer_of(block)
   proved require 0 <= stones < @outer.layer_count()
-  proved require @target.is_solved(later, @outer.layer_start(stones + 1) * block_size)
+  proved require @target.is_solved_to_the_end(later, @outer.layer_start(stones + 1) * block_size)
+  claim never panics
   claim every offset in 0..block_size {
     stakes_at(if_won, if_lost, offset) == @target.middle_stakes(block, offset)
   } by {
@@ -225,6 +235,9 @@ inline fn BlockSolver.start_block(
       stakes_at(if_won, if_lost, offset) == @target.stakes_after(block, offset, moves[..done])
     }
 
+    prove first_later <= min(move.after_x, move.after_o)
+    prove (move.after_x + 1) * size <= @outer.size() * size
+    prove (move.after_o + 1) * size <= @outer.size() * size
     after_x = later[(move.after_x - first_later) * size..][..size]
     after_o = later[(move.after_o - first_later) * size..][..size]
     prove every offset in 0..size { after_x[offset] == @target.answer(move.after_x, offset) } by {
@@ -269,6 +282,7 @@ simd fn BlockSolver.finish_block(
     stakes_at(if_won, if_lost, offset) == @target.middle_stakes(block, offset)
   }
 
+  claim never panics
   claim @target.is_solved(entries, block * size) by { a_block_has_adjacent_entries(@target, block) }
 
   outer = @outer.position(block)
@@ -294,6 +308,8 @@ simd fn BlockSolver.finish_block(
 
       proof the_last_stakes_give_the_answer(@target, block, offset)
       inner = @inner_positions[offset]
+      proof stones_on_the_board_are_small(@outer.game, outer.x | inner.x)
+      proof stones_on_the_board_are_small(@outer.game, outer.o | inner.o)
       if @o_has_won[outer.o | inner.o] { entries[offset] = @lost }
       if @x_has_won[outer.x | inner.x] { entries[offset] = already_won }
     }

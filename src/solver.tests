@@ -49,7 +49,6 @@ test "the endgames of tables with millions of positions agree with a search of e
   check_against_search(name, board, 6)
 }
 
-// The proof of the solver is about its answers, and doesn't say that it gives any.
 test "every board with up to a million positions gets solved" {
   set_time_limit(120s)
   (kind, width, height) = (each(Kind.all), each(1..=9), each(1..=9))

@@ -148,3 +148,10 @@ pub proof fn a_game_in_play_has_room(game: Game, position: Position) {
     a_move_fills_one_cell(game, position, :x, cell)
   }
 }
+
+pub proof fn stones_on_the_board_are_small(game: Game, stones: Stones) {
+  require game.is_on_board(stones)
+  claim stones < 1 << game.cell_count()
+
+  same_cells_same_stones(stones >> game.cell_count(), 0)
+}

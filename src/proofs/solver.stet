@@ -40,6 +40,10 @@ spec fn Target.is_solved(self, entries: [Threshold], first: Int) -> Bool {
   every at, entry in entries { entry == @entry(first + at) }
 }
 
+spec fn Target.is_solved_to_the_end(self, entries: [Threshold], first: Int) -> Bool {
+  @is_solved(entries, first) and first + entries.size == @ranking.outer.size() * @block_size()
+}
+
 proof fn a_block_has_adjacent_entries(target: Target, block: Int) {
   require block >= 0
   claim every offset in 0..target.block_size() {
@@ -242,7 +246,7 @@ proof fn the_last_stakes_give_the_answer(target: Target, block: Int, offset: Int
 }
 
 spec fn lists_wins(wins: [Bool], game: Game, player: Player) -> Bool {
-  every stones, has_won in wins {
+  wins.size == 1 << game.cell_count() and every stones, has_won in wins {
     stones < 1 << 64 and has_won == game.has_won(player, u64(stones))
   }
 }
