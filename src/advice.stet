@@ -41,7 +41,6 @@ pub fn needed(solution: Solution, position: Position, player: Player, goal: Goal
   claim terminates
   claim if solution.game.is_valid(position) { result == aim.fewest_chips(position) }
 
-  proof unfold aim.fewest_chips(position)
   proof perfect_play.a_draw_denies_a_win(solution.aim(player, :draw), position)
 
   // The rules decide a finished game, since the table is only proved for one that goes on.
@@ -65,6 +64,8 @@ pub proof fn stated_thresholds_are_exact(solution: Solution, state: State, playe
   claim if state.can_force(solution, player, :win) { state.can_force(solution, player, :draw) }
 
   perfect_play.thresholds_are_exact(solution.aim(player, :win), state.position, state.purses)
+
+  // The same goes for a draw, which never needs more chips than a win.
   perfect_play.thresholds_are_exact(solution.aim(player, :draw), state.position, state.purses)
   perfect_play.a_draw_needs_no_more(solution.aim(player, :win), state.position, 32)
 }

@@ -76,7 +76,6 @@ fn find_layer_starts(keys: [u8], layer_count: Int) -> List<Int> {
   for item, key in keys {
     invariant every layer in 0..layer_count { sizes[layer] == count_equal(keys[..item], layer) }
 
-    proof counts_grow(keys, item)
     sizes[key] += 1
   }
 
@@ -85,11 +84,7 @@ fn find_layer_starts(keys: [u8], layer_count: Int) -> List<Int> {
     invariant starts.size == layer + 1 and starts[0] == 0
     invariant starts[layer] == count_below(keys, layer)
     invariant every done in 0..layer { starts[done + 1] == starts[done] + sizes[done] }
-    invariant every later in 0..=layer {
-      every done in 0..=later { starts[done] <= starts[later] }
-    }
 
-    proof counts_add_up(keys, layer)
     starts.push(starts[layer] + size)
   }
 
@@ -119,8 +114,4 @@ proof fn counts_grow(keys: [u8], item: Int) {
   }
 
   claim count_equal(keys[..item], keys[item]) < count_equal(keys, keys[item])
-}
-
-proof fn counts_add_up(keys: [u8], layer: Int) {
-  claim count_below(keys, layer + 1) == count_below(keys, layer) + count_equal(keys, layer)
 }

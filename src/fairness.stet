@@ -53,6 +53,7 @@ pub fn fairest_split(solution: Solution, position: Position) -> Split {
   total = solution.total
   (x_wins, o_wins) = (needed(solution, position, :x, :win), needed(solution, position, :o, :win))
 
+  // The two thresholds say who can force a win, with any split.
   prove every purses: Purses {
     if purses.total() == total {
       x_wins.is_met(purses, :x) == can_win(solution, position, purses, :x)

@@ -51,10 +51,6 @@ pub fn Game.new(kind: Kind, width: Side, height: Side, run: Side) -> Game {
 
   var bottom_row: Stones = 0
   for column in 0..width {
-    invariant every cell in 0..64 {
-      has_bit(bottom_row, cell) == (cell < column * height and cell % height == 0)
-    }
-
     prove every cell in column * height..column * height + height {
       cell % height == cell - column * height
     }
@@ -144,7 +140,7 @@ pub fn Game.moves(self, position: Position) -> List<Cell> {
 pub fn Game.outcome(self, position: Position) -> Outcome? {
   claim never panics
   claim terminates
-  claim result == @ending(position) by { unfold @ending(position) }
+  claim result == @ending(position)
   claim if result is none { not @is_full(position) }
 
   if @has_won(:x, position.x) { return :won_by(:x) }
@@ -176,9 +172,7 @@ fn Game.transposed(self, stones: Stones) -> Stones {
     }
 
     proof transposing_undoes_itself(self)
-    prove @transposed_cell(cell) == cell % @height * @height + cell / @height by {
-      unfold @transposed_cell(cell)
-    }
+    prove @transposed_cell(cell) == cell % @height * @height + cell / @height
 
     if stones & stone_at(cell) == 0 { continue }
     mirrored |= stone_at(@cell_at(column: cell % @height, row: cell / @height))
@@ -205,13 +199,15 @@ fn Game.has_run(self, stones: Stones) -> Bool {
   claim if @is_on_board(stones) { result == @has_line(stones) }
 
   var upward = stones, across = stones, rising = stones, falling = stones
-  proof each_stone_is_a_line(self, stones)
   for length in 1..@run {
     invariant @are_line_ends(upward, stones, Line { right: 0, up: 1, length })
     invariant @are_line_ends(across, stones, Line { right: 1, up: 0, length })
-    invariant @are_line_ends(rising, stones, Line { right: 1, up: 1, length })
-    invariant @are_line_ends(falling, stones, Line { right: 1, up: -1, length })
 
+    // The diagonals work in the same way.
+    invariant @are_line_ends(rising, stones, Line { right: 1, up: 1, length })
+      and @are_line_ends(falling, stones, Line { right: 1, up: -1, length })
+
+    // A stone ends a longer run just when it's one step on from the end of a run.
     proof {
       a_step_extends_lines(self, upward, stones, Line { right: 0, up: 1, length })
       a_step_extends_lines(self, across, stones, Line { right: 1, up: 0, length })
@@ -230,7 +226,6 @@ fn Game.has_run(self, stones: Stones) -> Bool {
     a_line_has_an_end(self, across, stones, Line { right: 1, up: 0, length: @run })
     a_line_has_an_end(self, rising, stones, Line { right: 1, up: 1, length: @run })
     a_line_has_an_end(self, falling, stones, Line { right: 1, up: -1, length: @run })
-    unfold @has_line(stones)
   }
 
   upward | across | rising | falling != 0

@@ -1,6 +1,6 @@
 // Reads and writes games, boards, cells and bids.
 import ./auction { Bid, Chips, Purses }
-import ./game { Cell, Game, Kind, Position, Side, a_move_fills_one_cell }
+import ./game { Cell, Game, Kind, Position, Side }
 import ./player { Player }
 
 pub table NotationError | message: Str {
@@ -64,7 +64,6 @@ pub fn parse_position(game: Game, text: Str) -> Position {
 
       cell = game.cell_at(column, row)
       if not game.moves(position).has(cell) { fail NotationError.floating_stone }
-      proof a_move_fills_one_cell(game, position, player, cell)
       position = position.with_stone(player, cell)
     }
   }

@@ -114,8 +114,6 @@ pub proof fn thresholds_are_exact(aim: Aim, position: Position, purses: Purses) 
   decreases (aim.game.empty_cells(position), 2)
   claim aim.fewest_chips(position).is_met(purses, aim.player) == aim.can_force(position, purses)
 
-  unfold aim.fewest_chips(position)
-  unfold aim.can_force(position, purses)
   if aim.game.ending(position) is not none { return }
   stakes = aim.stakes(position)
   safe_bids_force_the_goal(aim, position, purses)

@@ -40,7 +40,6 @@ pub fn Ranking.rank(self, position: Position) -> Int {
     same_cells_same_stones(@position(block, offset).o, position.o)
   }
 
-  prove (block + 1) * size <= @outer.size() * size
   block * @inner.size() + offset
 }
 
@@ -107,10 +106,7 @@ inline fn stones_in(digit: u32) -> Int {
   require digit < 1023
   claim result == height_of(digit)
 
-  stones = (digit + 1).bit_width() - 1
-  proof height_is_a_logarithm(digit, stones)
-  proof height_is_a_logarithm(digit, max(stones - 1, 0))
-  stones
+  (digit + 1).bit_width() - 1
 }
 
 pub fn Region.size(self) -> Size { @codes.item_by_rank.size }
@@ -156,18 +152,8 @@ fn stack_digit(position: Position, bottom: Size, height: Side) -> Int {
   var digit = 0
   for level in 0..height {
     invariant 0 <= digit < (2 << level) - 1 and height_of(digit) == level
-    invariant if is_a_stack(position, bottom, height) {
-      every cell in bottom..bottom + level { shows(position, cell, stone_at(digit, cell - bottom)) }
-    }
 
-    player = position.owner(bottom + level) else {
-      prove every cell in bottom + level..bottom + height {
-        if is_a_stack(position, bottom, height) { not position.is_taken(cell) }
-      }
-
-      break
-    }
-
+    player = position.owner(bottom + level) else break
     digit = 2 * digit + 1 + Int(player)
   }
 
@@ -192,9 +178,6 @@ pub fn Region.position(self, rank: Int) -> Position {
 
     proof stack_is_on_the_board(self, stack)
     proof height_is_a_logarithm(rest % @radix, @stack_height)
-    prove every cell in done..done + @stack_height {
-      @owner(rank, cell) == stone_at(rest % @radix, cell - done)
-    }
 
     position = with_stack(position, stack * @stack_height, rest % @radix)
     rest /= @radix
@@ -254,7 +237,6 @@ pub fn Region.moves(self, rank: Int) -> List<Move> {
       }
     }
 
-    proof stack_is_on_the_board(self, stack)
     proof a_stack_has_one_move(self, rank, stack)
     proof power_grows_with_exponent(@radix, stack - @first_stack, @end_stack - @first_stack)
     digit = rest % @radix

@@ -88,11 +88,7 @@ fn InnerLayer.new(inner: Region, stones: Int) -> InnerLayer {
 
   (first, end) = inner.layer(stones)
   var moves = List<Move>()
-  for offset in first..end {
-    invariant inner.has_moves(moves, first, offset)
-
-    moves.append(inner.moves(offset))
-  }
+  for offset in first..end { moves.append(inner.moves(offset)) }
 
   InnerLayer { first, end, moves }
 }
@@ -182,8 +178,9 @@ fn BlockSolver.solve_blocks(
   size = @inner_positions.size
   var if_won = List.filled(size, @lost), if_lost = List.filled(size, @lost)
   for done in 0..blocks.size / size {
+    // The blocks so far have their answers.
     invariant done * size <= blocks.size
-    invariant every at in 0..done * size { blocks[at] == @target.entry(first_block * size + at) }
+      and every at in 0..done * size { blocks[at] == @target.entry(first_block * size + at) }
 
     (block, at) = (first_block + done, done * size)
     prove block < end_block and at + size <= blocks.size
@@ -360,10 +357,6 @@ inline fn InnerLayer.add_moves(
   }
 
   for done, move in @moves {
-    invariant every offset in 0..@first {
-      stakes_at(if_won, if_lost, offset) == stakes_at(old if_won, old if_lost, offset)
-    }
-
     invariant every offset in @first..@end {
       target.is_on_the_way(block, offset, stakes_at(if_won, if_lost, offset))
     }

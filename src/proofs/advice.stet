@@ -89,8 +89,6 @@ pub proof fn kept_goals_are_met(
   claim keeps_promise(solution, start, player, outcome)
 
   stated_thresholds_are_exact(solution, start, player)
-  unfold solution.aim(player, :win).can_force(end.position, end.purses)
-  unfold solution.aim(player, :draw).can_force(end.position, end.purses)
 }
 
 proof fn a_safe_bid_is_enough(
@@ -109,7 +107,6 @@ proof fn a_safe_bid_is_enough(
   claim solution.aim(player, :draw).is_forced_by(state.position, state.purses, bid)
 
   perfect_play.a_draw_needs_no_more(aim, state.position, 32)
-  perfect_play.safe_bids_force_the_goal(aim, state.position, state.purses)
   perfect_play.safe_bids_force_the_goal(solution.aim(player, :draw), state.position, state.purses)
 }
 

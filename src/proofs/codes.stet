@@ -135,7 +135,5 @@ proof fn a_digit_extends_a_code(
 
   claim if region.game.is_valid(position) { is_a_stack(position, bottom, height) }
 
-  stack_is_on_the_board(region, stack)
   power_grows_with_exponent(radix, region.end_stack - stack, region.end_stack - region.first_stack)
-  prove (code * radix + digit) / radix == code and (code * radix + digit) % radix == digit
 }

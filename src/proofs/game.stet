@@ -71,11 +71,7 @@ spec fn Game.transposed_cell(self, cell: Int) -> Int {
 
 proof fn transposing_undoes_itself(game: Game) {
   require game.width == game.height
-  claim every cell in 0..64 { game.transposed_cell(game.transposed_cell(cell)) == cell } by {
-    unfold game.transposed_cell(cell)
-    unfold game.transposed_cell(game.transposed_cell(cell))
-    cases game.height
-  }
+  claim every cell in 0..64 { game.transposed_cell(game.transposed_cell(cell)) == cell }
 }
 
 // Where this cell is in the position that O sees.
@@ -87,8 +83,6 @@ pub proof fn a_mirror_has_the_same_moves(game: Game, position: Position, cell: C
   claim game.mirrored_cell(game.mirrored_cell(cell)) == cell
   claim game.is_move(game.seen_by(:o, position), game.mirrored_cell(cell))
     == game.is_move(position, cell)
-
-  if game.kind == :hex { transposing_undoes_itself(game) }
 }
 
 pub proof fn a_mirror_follows_a_move(game: Game, position: Position, player: Player, cell: Cell) {
@@ -121,14 +115,11 @@ pub proof fn a_mirror_swaps_the_winner(game: Game, position: Position) {
 
   prove every cell: Cell {
     if game.is_move(position, cell) { not game.is_full(mirror) }
-  } by {
-    a_mirror_has_the_same_moves(game, position, cell)
   }
 
   prove every cell: Cell {
     if game.is_move(mirror, cell) { not game.is_full(position) }
   } by {
-    a_mirror_has_the_same_moves(game, position, cell)
     a_mirror_has_the_same_moves(game, position, game.mirrored_cell(cell))
   }
 }
@@ -144,14 +135,10 @@ pub proof fn a_game_in_play_has_room(game: Game, position: Position) {
 
   prove every cell: Cell {
     if game.is_move(position, cell) { game.empty_cells(position) > 0 }
-  } by {
-    a_move_fills_one_cell(game, position, :x, cell)
   }
 }
 
 pub proof fn stones_on_the_board_are_small(game: Game, stones: Stones) {
   require game.is_on_board(stones)
   claim stones < 1 << game.cell_count()
-
-  same_cells_same_stones(stones >> game.cell_count(), 0)
 }

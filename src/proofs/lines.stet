@@ -22,10 +22,8 @@ spec fn Game.ends_line(self, stones: Stones, column: Int, row: Int, line: Line) 
 
   if not (0 <= column < @width and 0 <= row < @height) { return false }
   if not has_bit(stones, column * @height + row) { return false }
-  line.length <= 1 or @ends_line(stones, column - line.right, row - line.up, Line {
-    ..line,
-    length: line.length - 1,
-  })
+  shorter = Line { ..line, length: line.length - 1 }
+  line.length <= 1 or @ends_line(stones, column - line.right, row - line.up, shorter)
 }
 
 pub spec fn Game.is_on_board(self, stones: Stones) -> Bool {
@@ -43,12 +41,6 @@ spec fn Game.stepped(self, stones: Stones, line: Line) -> Stones {
   if line.right == 1 { @right(raised) } else { raised }
 }
 
-proof fn each_stone_is_a_line(game: Game, stones: Stones) {
-  claim every line: Line {
-    if line.length == 1 { game.are_line_ends(stones, stones, line) }
-  }
-}
-
 proof fn a_step_moves_each_stone(game: Game, stones: Stones, line: Line, cell: Int) {
   spec column = cell / game.height - line.right
   spec row = cell % game.height - line.up
@@ -57,9 +49,7 @@ proof fn a_step_moves_each_stone(game: Game, stones: Stones, line: Line, cell: I
   require 0 <= cell < game.cell_count(), 0 <= line.right <= 1, -line.right <= line.up <= 1
 
   claim has_bit(game.stepped(stones, line), cell)
-      == (column >= 0 and 0 <= row < game.height and has_bit(stones, from)) by {
-    cases game.height
-  }
+    == (column >= 0 and 0 <= row < game.height and has_bit(stones, from))
 
   claim if column >= 0 and 0 <= row < game.height {
     0 <= from < 64 and from / game.height == column and from % game.height == row
@@ -86,8 +76,4 @@ proof fn a_step_extends_lines(game: Game, ends: Stones, stones: Stones, line: Li
 proof fn a_line_has_an_end(game: Game, ends: Stones, stones: Stones, line: Line) {
   require game.are_line_ends(ends, stones, line)
   claim if game.is_on_board(stones) { (ends != 0) == game.has_line_like(stones, line) }
-
-  if game.is_on_board(stones) and not game.has_line_like(stones, line) {
-    same_cells_same_stones(ends, 0)
-  }
 }

@@ -26,7 +26,6 @@ proof fn stakes_are_exact(aim: Aim, position: Position, sale: Sale) {
   claim threshold.has_enough_after(aim.stakes(position), sale, aim.player)
     == aim.can_force_after(position, sale)
 
-  unfold aim.can_force_after(position, sale)
   moves_fill_cells(aim.game, position, sale.winner)
   stakes_stand_for_moves(aim, position, sale.purses, 32)
   prove every cell: Cell {
@@ -93,7 +92,6 @@ proof fn stakes_cover_moves_below(aim: Aim, position: Position, other: Stakes, e
 
   claim if aim.is_covered_by(position, other) { other.covers(aim.stakes_below(position, end)) }
 
-  unfold aim.stakes_below(position, end)
   if end > 0 { stakes_cover_moves_below(aim, position, other, end - 1) }
 }
 
@@ -112,10 +110,6 @@ pub proof fn a_draw_needs_no_more(aim: Aim, position: Position, end: Int) {
     for_draw.fewest_chips(position).is_at_most(aim.fewest_chips(position))
   }
 
-  unfold aim.fewest_chips(position)
-  unfold for_draw.fewest_chips(position)
-  unfold aim.stakes_below(position, end)
-  unfold for_draw.stakes_below(position, end)
   if end == 0 { return }
   a_draw_needs_no_more(aim, position, end - 1)
   if aim.game.is_move(position, end - 1) {

@@ -96,9 +96,6 @@ proof fn a_move_changes_one_digit(region: Region, code: Int, place: Int, player:
   }
 
   height_is_a_logarithm(region.digit(code, place), region.stack_height - 1)
-  if place > 0 {
-    prove next == region.code_after(code / radix, place - 1, player) * radix + code % radix
-  }
 }
 
 proof fn a_move_adds_one_stone(region: Region, code: Int, place: Int, stacks: Int, player: Player) {
@@ -142,7 +139,6 @@ proof fn a_stack_has_one_move(region: Region, rank: Int, stack: Int) {
     region.is_move(rank, cell) == (cell == region.top(rank, stack))
   }
 
-  stack_is_on_the_board(region, stack)
   code = region.codes.item_by_rank[rank]
   prove every cell in bottom..bottom + region.stack_height {
     region.position(rank).is_taken(cell) == (cell < region.top(rank, stack))
@@ -165,7 +161,6 @@ proof fn a_code_follows_a_move(region: Region, rank: Int, stack: Int, player: Pl
     and region.position(after) == region.position(rank).with_stone(player, cell)
     and region.layer_of(after) == region.layer_of(rank) + 1
 
-  stack_is_on_the_board(region, stack)
   stacks = region.end_stack - region.first_stack
   a_move_adds_one_stone(region, code, stack - region.first_stack, stacks, player)
   a_stack_fills_upward(region, code, stack - region.first_stack, cell - region.first_cell())
@@ -209,7 +204,6 @@ pub proof fn only_the_last_layer_is_full(region: Region, rank: Int) {
   prove every place in 0..stacks {
     height_of(region.digit(code, place)) >= region.stack_height
   } by {
-    stack_is_on_the_board(region, region.first_stack + place)
     a_stack_has_one_move(region, rank, region.first_stack + place)
     prove not region.is_move(rank, region.top(rank, region.first_stack + place))
   }

@@ -48,8 +48,6 @@ proof fn a_block_has_adjacent_entries(target: Target, block: Int) {
   require block >= 0
   claim every offset in 0..target.block_size() {
     target.entry(block * target.block_size() + offset) == target.answer(block, offset)
-  } by {
-    unfold target.entry(block * target.block_size() + offset)
   }
 }
 
@@ -113,7 +111,6 @@ proof fn a_move_is_covered(target: Target, block: Int, offset: Int, cell: Cell) 
   claim target.last_stakes(block, offset)
     .covers(target.aim().stakes_on(target.position(block, offset), cell))
 
-  unfold target.last_stakes(block, offset)
   each_move_is_in_one_region(target.ranking, block, offset)
   stakes_cover_just_the_moves(
     target.aim(),
@@ -178,7 +175,6 @@ proof fn the_middle_covers_the_outer_moves(target: Target, block: Int, offset: I
     }
   }
 
-  unfold target.middle_stakes(block, offset)
   moves = target.ranking.outer.moves(block)
   outer_moves_are_covered(target, block, offset, moves)
   prove every move in moves { stakes.covers(target.aim().stakes_on(position, move.cell)) } by {
@@ -219,7 +215,6 @@ proof fn all_the_moves_give_the_last_stakes(
   each_move_is_in_one_region(target.ranking, block, offset)
   prove aim.is_covered_by(position, stakes)
   stakes_cover_just_the_moves(aim, position, stakes)
-  unfold target.last_stakes(block, offset)
 }
 
 proof fn the_last_stakes_give_the_answer(target: Target, block: Int, offset: Int) {
@@ -240,9 +235,6 @@ proof fn the_last_stakes_give_the_answer(target: Target, block: Int, offset: Int
   each_move_is_in_one_region(target.ranking, block, offset)
   prove game.is_full(position) == target.is_full(block, offset)
   unfold target.answer(block, offset)
-  unfold target.aim().fewest_chips(position)
-  unfold game.ending(position)
-  unfold target.last_stakes(block, offset)
 }
 
 spec fn lists_wins(wins: [Bool], game: Game, player: Player) -> Bool {

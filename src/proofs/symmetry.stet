@@ -6,10 +6,15 @@ pub proof fn a_draw_denies_a_win(aim: Aim, position: Position) {
   decreases (aim.game.empty_cells(position), 33)
   claim aim.fewest_chips(position) == aim.rival().fewest_chips(position).to_deny(aim.total)
 
-  unfold aim.fewest_chips(position)
-  unfold aim.rival().fewest_chips(position)
   stakes_deny_the_rivals(aim, position, 32)
+
+  // Bids are made at the same time, so it isn't obvious that one player can always force a result.
   one_side_has_a_safe_bid(aim.rival().stakes(position), aim.total)
+}
+
+proof fn one_side_has_a_safe_bid(stakes: Stakes, total: Chips) {
+  require stakes.if_won.fits(total) and stakes.if_lost.fits(total)
+  claim to_deny(stakes, total).threshold() == stakes.threshold().to_deny(total)
 }
 
 // The opponent's aim to win.
@@ -28,20 +33,16 @@ proof fn stakes_deny_the_rivals(aim: Aim, position: Position, end: Int) {
     == to_deny(aim.rival().stakes_below(position, end), aim.total)
 
   unfold aim.stakes_below(position, end)
-  unfold aim.rival().stakes_below(position, end)
   if end == 0 { return }
   stakes_deny_the_rivals(aim, position, end - 1)
+
+  // By induction, a draw denies a win after either player's move.
   if aim.game.is_move(position, end - 1) {
     a_move_fills_one_cell(aim.game, position, aim.player, end - 1)
     a_move_fills_one_cell(aim.game, position, aim.player.opponent(), end - 1)
     a_draw_denies_a_win(aim, position.with_stone(aim.player, end - 1))
     a_draw_denies_a_win(aim, position.with_stone(aim.player.opponent(), end - 1))
   }
-}
-
-proof fn one_side_has_a_safe_bid(stakes: Stakes, total: Chips) {
-  require stakes.if_won.fits(total) and stakes.if_lost.fits(total)
-  claim to_deny(stakes, total).threshold() == stakes.threshold().to_deny(total)
 }
 
 pub proof fn o_needs_what_x_does_in_the_mirror(aim: Aim, position: Position) {
@@ -55,8 +56,6 @@ pub proof fn o_needs_what_x_does_in_the_mirror(aim: Aim, position: Position) {
   a_mirror_swaps_the_winner(game, position)
   unfold game.ending(position)
   unfold game.ending(mirror)
-  unfold aim.fewest_chips(position)
-  unfold rival.fewest_chips(mirror)
   if game.ending(position) is not none { return }
 
   stakes_cover_just_the_moves(aim, position, rival.stakes(mirror))
@@ -71,12 +70,9 @@ pub proof fn o_needs_what_x_does_in_the_mirror(aim: Aim, position: Position) {
   prove every cell: Cell {
     if game.is_move(mirror, cell) { aim.stakes(position).covers(rival.stakes_on(mirror, cell)) }
   } by {
-    a_mirror_has_the_same_moves(game, position, cell)
     a_mirror_has_the_same_moves(game, position, game.mirrored_cell(cell))
     mirrored_moves_have_equal_stakes(aim, position, game.mirrored_cell(cell))
   }
-
-  prove aim.stakes(position) == rival.stakes(mirror)
 }
 
 proof fn mirrored_moves_have_equal_stakes(aim: Aim, position: Position, cell: Cell) {
@@ -89,7 +85,6 @@ proof fn mirrored_moves_have_equal_stakes(aim: Aim, position: Position, cell: Ce
   claim aim.stakes_on(position, cell)
     == aim.rival().stakes_on(game.seen_by(:o, position), game.mirrored_cell(cell))
 
-  unfold game.ending(position)
   prove every player: Player {
     aim.fewest_chips(position.with_stone(player, cell))
       == aim.rival().fewest_chips(game.seen_by(:o, position.with_stone(player, cell)))
