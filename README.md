@@ -53,23 +53,44 @@ it's filled backward from the full boards, on all cores. Each run solves its gam
 | `drop:4x7:4`, the largest allowed | 4.2 billion | 14 s | 18 GB |
 
 To read the code, start with src/auction.stet and src/threshold.stet, and then ranking, solver and
-advice.
+advice. `stet doc FILE --code` prints a file without its proofs.
 
 ## What's proved
-- An auction never changes the total number of chips, and none is settled with a bid that's more
-  than its bidder holds.
-- A player who starts with at least the threshold for a win and follows the advice wins any match
-  that's played to its end, whatever the opponent bids and plays. With the threshold for a draw,
-  they don't lose. This rests on a **check at run time**: the solver isn't proved, so before each
-  bid the stored threshold is checked against those one move on, and a mismatch stops the program.
-- For one auction, the threshold is the fewest chips that will do: with fewer, every bid has a reply
-  that leaves the player short of what they need next.
-- In each auction the computer seals one bid before it asks for yours, and that's the bid it makes.
+These hold for every allowed game, board and number of chips. "Can force" is defined in
+src/perfect_play.stet, by every bid, reply and move, with no mention of thresholds.
+
+- **Chips.** An auction never changes the total number of chips, and none is settled with a bid
+  that's more than its bidder holds. The higher bid wins, and ties go as described above.
+- **Thresholds.** With at least a threshold a player can force that result, and with any fewer chips
+  they can't. If they're short of the threshold for a win, the opponent can force a draw or better.
+  This covers the ranking, the parallel solver and the lookup, and rests on no check at run time.
+- **The solver** stores one entry for each position, and finishes without a panic.
+- **Advice.** A player who starts with the threshold for a win, and at each turn makes the bid and
+  the move that `advise` works out, wins against any legal bids and moves. With the threshold for a
+  draw, they don't lose. The match ends within a turn for each empty cell.
+- **The computer** keeps the same promise in `play`. A match never panics, has at most one auction
+  for each empty cell, and only stops without a result if the input or the output gives out.
+- **The seal.** In each auction the computer seals one bid before it asks for yours, and that's the
+  bid it makes and reveals. Until you've bid, the auction shows only its prompts and the SHA-256 of
+  that bid with 96 fresh random bits.
+- **Fair purses.** With purses that are called fair, neither player can force a win, and some are
+  found if there are any. If there are none, it's true as stated that one chip tips the game from X
+  to O, or else that moving chips doesn't change the winner.
+- **Rules.** The legal moves are just the empty cells where a stone wouldn't float. Except in Hex, a
+  player has won just when they have K in a straight line.
+
+The proofs assume that memory doesn't run out, and that Stet's own libraries are right. They don't
+show that SHA-256 hides a bid or that the random bytes are unpredictable. Nor is the computer's bid
+hard to guess: it's the one that `advise` gives its side, and the promise holds even if you know
+it.
 
 ## What's only tested
-- That the stored thresholds are the fewest for a whole game. They're compared with a search of
-  every purse, bid and move, on small games and on the endgames of large ones.
-- The games' moves and endings, which are compared with a plain version, and the ranking.
-- The fair purses, the loop that runs a match, and all that's read and printed, including the seal.
+- Who has won in Hex, which the proofs take as given. It's compared with a plain search for a path,
+  for every set of stones on every board.
+- Reading the command line, boards, bids and moves, and the exit codes. It's proved only that a
+  board, a bid or a move that's accepted is legal, and not that it's the one that you typed.
+- Putting the answers into words. On small games, the printed thresholds and verdicts are compared
+  with a search of every purse, bid and move, and the printed plan is followed for both players.
+- That the middle one of several fair splits is chosen, and that the purses default to it.
 
 Time and memory were measured by hand.
