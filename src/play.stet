@@ -28,6 +28,9 @@ pub fn play_match(solution: Solution, start: State, person: Player) fails Abando
   claim never panics
   claim hold_auction.calls.size <= solution.game.empty_cells(start.position)
   claim if succeeds { outcome_text called }
+  claim if fails {
+    io.Reader.read_line returned none or io.Reader.read_line failed _ or io.write_stdout failed _
+  }
 
   // The computer wins if it starts with the threshold for a win, and doesn't lose with the one for
   // a draw.
