@@ -116,6 +116,16 @@ test "what the command line leaves out is as in the fair purses" with scenarios 
   })
 }
 
+test "the default purses are as fair as they can be, whoever is given the token" with scenarios {
+  (options, verdict) = each(
+    ("tictactoe --chips 9 --token x", "X 4*, O 5 (* is the token). X can force a draw, but not"),
+    ("hex:3 --chips 100 --token o", "X 51, O 49* (* is the token). X can force a win."),
+  )
+  with_tool(() => {
+    expect run_command("advise {options}").stdout.contains(verdict)
+  })
+}
+
 // The lines of a match from its first purses on, without the boards and the random seals.
 fn dialogue(output: Str) -> List<Text> {
   output.lines()[4..]
