@@ -22,6 +22,33 @@ spec fn is_fair(solution: Solution, position: Position, purses: Purses) -> Bool 
     and not can_win(solution, position, purses, :o)
 }
 
+// One chip takes the win from X to O.
+spec fn is_knife_edge(solution: Solution, position: Position, purses: Purses) -> Bool {
+  can_win(solution, position, purses, :x)
+    and purses.x > 0
+    and can_win(solution, position, Purses { ..purses, x: purses.x - 1, o: purses.o + 1 }, :o)
+}
+
+// While this player has the token, moving chips doesn't change whether X wins.
+spec fn is_one_sided(solution: Solution, position: Position, token: Player) -> Bool {
+  broke = Purses { x: 0, o: solution.total, token }
+  every purses: Purses {
+    if purses.total() == solution.total and purses.token == token {
+      can_win(solution, position, purses, :x) == can_win(solution, position, broke, :x)
+    }
+  }
+}
+
+// No way to share out the chips is fairer, as long as the token stays where it is.
+pub spec fn has_fairest_shares(solution: Solution, position: Position, purses: Purses) -> Bool {
+  can_be_fair = any other: Purses {
+    other.token == purses.token and is_fair(solution, position, other)
+  }
+
+  if can_be_fair { return is_fair(solution, position, purses) }
+  is_knife_edge(solution, position, purses) or is_one_sided(solution, position, purses.token)
+}
+
 pub fn fairest_split(solution: Solution, position: Position) -> Split {
   proved require solution.game.is_valid(position)
   claim result.purses.total() == solution.total
@@ -32,22 +59,10 @@ pub fn fairest_split(solution: Solution, position: Position) -> Split {
     if is_fair(solution, position, purses) { result.balance == :drawn }
   }
 
-  // On a knife edge, one chip takes the win from X to O.
-  claim if result.balance == :knife_edge {
-    chosen = result.purses
-    can_win(solution, position, chosen, :x)
-      and chosen.x > 0
-      and can_win(solution, position, Purses { ..chosen, x: chosen.x - 1, o: chosen.o + 1 }, :o)
-  }
-
-  // Otherwise only the token can matter.
+  // Otherwise one chip tips the game, or only the token can matter.
+  claim if result.balance == :knife_edge { is_knife_edge(solution, position, result.purses) }
   claim if result.balance == :one_sided {
-    every purses: Purses {
-      if purses.total() == solution.total {
-        broke = Purses { ..purses, x: 0, o: solution.total }
-        can_win(solution, position, purses, :x) == can_win(solution, position, broke, :x)
-      }
-    }
+    every token: Player { is_one_sided(solution, position, token) }
   }
 
   total = solution.total

@@ -69,6 +69,11 @@ fn starting_state(solution: Solution, position: Position, seat: Seat) -> State {
   claim if succeeds and seat.purse is some(asked) { result.purses.chips(seat.side) == asked }
   claim if succeeds and seat.token is some(holder) { result.purses.token == holder }
 
+  // Someone who doesn't choose a purse gets a fair match if there is one, whoever has the token.
+  claim if succeeds and seat.purse is none {
+    fairness.has_fairest_shares(solution, position, result.purses)
+  }
+
   fair = fairness.fairest_split(solution, position).purses
   chips = seat.purse else fair.chips(seat.side)
   if chips > solution.total { fail UsageError.purse_too_large }
