@@ -26,6 +26,8 @@ The spec leaves these open. Each has the answer that the program uses.
 - If several splits are fair, the middle one is given, counting the token as half a chip.
 - If none is fair, `advise` and `play` default to a split with which X just wins, or to even purses
   if moving chips doesn't change the winner.
+- With `--token` and no `--purse`, the purses are the fair ones for that holder that are nearest to
+  the split that `solve` gives. If that holder has none, the rule above applies.
 - The token changes hands only in a tie, so a starred bid that's higher than the other keeps it.
 - A player with no safe bid is told so, and is still given a bid and a move.
 - `--board` may have any number of each player's stones, but not a finished game or a floating stone.

@@ -67,17 +67,7 @@ pub fn fairest_split(solution: Solution, position: Position) -> Split {
 
   total = solution.total
   (x_wins, o_wins) = (needed(solution, position, :x, :win), needed(solution, position, :o, :win))
-
-  // The two thresholds say who can force a win, with any split.
-  prove every purses: Purses {
-    if purses.total() == total {
-      x_wins.is_met(purses, :x) == can_win(solution, position, purses, :x)
-        and o_wins.is_met(purses, :o) == can_win(solution, position, purses, :o)
-    }
-  } by {
-    advice.stated_thresholds_are_exact(solution, State { position, purses }, :x)
-    advice.stated_thresholds_are_exact(solution, State { position, purses }, :o)
-  }
+  proof thresholds_say_who_wins(solution, position)
 
   // These run from X's poorest to X's richest, counting the token as half a chip.
   splits = List.filled_by(2 * (total + 1), step => {
@@ -108,4 +98,46 @@ pub fn fairest_split(solution: Solution, position: Position) -> Split {
   }
 
   Split { purses: splits[splits.size / 2], balance: :one_sided }
+}
+
+// Gives the token to `holder`, and moves as few of the fairest split's chips as make up for that.
+pub fn fairest_purses(solution: Solution, position: Position, holder: Player?) -> Purses {
+  proved require solution.game.is_valid(position)
+  claim result.total() == solution.total and has_fairest_shares(solution, position, result)
+  claim if holder is some(asked) {
+    result.token == asked
+  } else {
+    result == fairest_split(solution, position).purses
+  }
+
+  proof thresholds_say_who_wins(solution, position)
+  (total, fairest) = (solution.total, fairest_split(solution, position).purses)
+  token = holder else return fairest
+
+  to_win = needed(solution, position, :x, :win).chips(token == :x)
+  to_draw = needed(solution, position, :o, :win).to_deny(total).chips(token == :x)
+  chips = if to_draw < to_win {
+    fairest.x.clamp(to_draw, to_win - 1)
+  } else if 0 < to_win <= total {
+    to_win
+  } else {
+    total.ceil_div(2)
+  }
+
+  Purses.split(total, :x, chips, token)
+}
+
+proof fn thresholds_say_who_wins(solution: Solution, position: Position) {
+  require solution.game.is_valid(position)
+  claim every purses: Purses {
+    if purses.total() == solution.total {
+      needed(solution, position, :x, :win).is_met(purses, :x)
+          == can_win(solution, position, purses, :x)
+        and needed(solution, position, :o, :win).is_met(purses, :o)
+          == can_win(solution, position, purses, :o)
+    }
+  } by {
+    advice.stated_thresholds_are_exact(solution, State { position, purses }, :x)
+    advice.stated_thresholds_are_exact(solution, State { position, purses }, :o)
+  }
 }

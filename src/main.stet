@@ -74,13 +74,10 @@ fn starting_state(solution: Solution, position: Position, seat: Seat) -> State {
     fairness.has_fairest_shares(solution, position, result.purses)
   }
 
-  fair = fairness.fairest_split(solution, position).purses
-  chips = seat.purse else fair.chips(seat.side)
+  fair = fairness.fairest_purses(solution, position, seat.token)
+  chips = seat.purse else return State { position, purses: fair }
   if chips > solution.total { fail UsageError.purse_too_large }
-  State {
-    position,
-    purses: Purses.split(solution.total, seat.side, chips, seat.token else fair.token),
-  }
+  State { position, purses: Purses.split(solution.total, seat.side, chips, fair.token) }
 }
 
 fn run(options: Options) {
