@@ -21,6 +21,14 @@ test "a bad game, board or number of chips is refused" with scenarios {
   })
 }
 
+// Solving this game would take 14 GB, and far longer than a test may run.
+test "a purse that's too large is refused without solving the game" with scenarios {
+  with_tool(() => {
+    expect run_command("{each("advise", "play")} row:5x4:4 --purse 101")
+      == refusal(UsageError.purse_too_large.message)
+  })
+}
+
 test "solve prints the thresholds, the fair purses and what each head start is worth"
     with scenarios {
   expected = """
