@@ -81,6 +81,9 @@ fn starting_state(solution: Solution, position: Position, seat: Seat) -> State {
 }
 
 fn run(options: Options) {
+  // Solving can take gigabytes, so every mistake in the command line is found before it starts.
+  claim if solver.solve called { succeeds or fails play.Abandoned or fails io.Error }
+
   match options.command {
     :solve(name) => {
       (solution, position) = solve_from(name, options)
