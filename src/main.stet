@@ -41,12 +41,13 @@ table UsageError  | message: Str {
   purse_too_large | "--purse can't be more than --chips"
 }
 
-fn solve_from(name: Str, options: Options) -> (Solution, Position) {
+fn solve_from(name: Str, options: Options, purse: Chips? = none) -> (Solution, Position) {
   claim if succeeds {
     result.0.game.is_valid(result.1) and result.0.game.outcome(result.1) is none
   }
 
   claim if succeeds { result.0.total == options.chips }
+  claim if succeeds and purse is some(asked) { asked <= options.chips }
 
   game = notation.parse_game(name)
   position = if options.board is some(rows) {
@@ -56,27 +57,25 @@ fn solve_from(name: Str, options: Options) -> (Solution, Position) {
   }
 
   if game.outcome(position) is not none { fail UsageError.game_over }
+  if purse is some(chips) and chips > options.chips { fail UsageError.purse_too_large }
   (solver.solve(game, options.chips), position)
 }
 
 // Whatever the command line leaves out is as in the fair purses.
 fn starting_state(solution: Solution, position: Position, seat: Seat) -> State {
   proved require solution.game.is_valid(position)
-  claim if succeeds {
-    result.position == position and result.purses.total() == solution.total
-  }
-
-  claim if succeeds and seat.purse is some(asked) { result.purses.chips(seat.side) == asked }
-  claim if succeeds and seat.token is some(holder) { result.purses.token == holder }
+  proved require if seat.purse is some(asked) { asked <= solution.total }
+  claim result.position == position and result.purses.total() == solution.total
+  claim if seat.purse is some(asked) { result.purses.chips(seat.side) == asked }
+  claim if seat.token is some(holder) { result.purses.token == holder }
 
   // Someone who doesn't choose a purse gets a fair match if there is one, whoever has the token.
-  claim if succeeds and seat.purse is none {
+  claim if seat.purse is none {
     fairness.has_fairest_shares(solution, position, result.purses)
   }
 
   fair = fairness.fairest_purses(solution, position, seat.token)
   chips = seat.purse else return State { position, purses: fair }
-  if chips > solution.total { fail UsageError.purse_too_large }
   State { position, purses: Purses.split(solution.total, seat.side, chips, fair.token) }
 }
 
@@ -90,12 +89,12 @@ fn run(options: Options) {
       io.write_stdout(report.summary(solution, position))
     }
     :advise(name, seat) => {
-      (solution, position) = solve_from(name, options)
+      (solution, position) = solve_from(name, options, seat.purse)
       state = starting_state(solution, position, seat)
       io.write_stdout(report.suggestion(solution, state, seat.side))
     }
     :play(name, seat) => {
-      (solution, position) = solve_from(name, options)
+      (solution, position) = solve_from(name, options, seat.purse)
       play.play_match(solution, starting_state(solution, position, seat), seat.side)
     }
   }
