@@ -79,9 +79,35 @@ fn starting_state(solution: Solution, position: Position, seat: Seat) -> State {
   State { position, purses: Purses.split(solution.total, seat.side, chips, fair.token) }
 }
 
+spec fn is_as_asked(
+  options: Options,
+  seat: Seat,
+  solution: Solution,
+  state: State,
+  side: Player,
+) -> Bool {
+  side == seat.side
+    and state.purses.total() == options.chips
+    and (seat.token is none or seat.token == state.purses.token)
+    and if seat.purse is some(asked) {
+      state.purses.chips(side) == asked
+    } else {
+      fairness.has_fairest_shares(solution, state.position, state.purses)
+    }
+}
+
 fn run(options: Options) {
   // Solving can take gigabytes, so every mistake in the command line is found before it starts.
   claim if solver.solve called { succeeds or fails play.Abandoned or fails io.Error }
+
+  // Advice and matches are for the side, the chips and the token that were asked for.
+  claim before report.suggestion(solution, state, side) {
+    options.command is :advise(_, seat) and is_as_asked(options, seat, solution, state, side)
+  }
+
+  claim before play.play_match(solution, state, side) {
+    options.command is :play(_, seat) and is_as_asked(options, seat, solution, state, side)
+  }
 
   match options.command {
     :solve(name) => {

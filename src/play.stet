@@ -38,11 +38,21 @@ pub fn play_match(solution: Solution, start: State, person: Player) fails Abando
     reader == person and advice.keeps_promise(solution, start, computer, outcome)
   }
 
+  // The computer doesn't cheat. Each turn starts where the last one ended, and the result that's
+  // announced is the one on the last board.
+  claim before play_turn(_, now, player, _) { is_current(now, start) and player == person }
+  claim before outcome_text(outcome, _) {
+    any end: State {
+      is_current(end, start) and solution.game.outcome(end.position) == outcome
+    }
+  }
+
   // The total number of chips never changes.
   claim before purses_text(purses) { purses.x + purses.o == solution.total }
 
   // Nothing outside the auction learns the computer's bid, or reads the person's.
   claim never uses advice.best_bid except [hold_auction]
+  claim never uses Stdin except [io.stdin, ask]
   claim never uses ask except [ask_bid, ask_move]
   claim never uses ask_bid except [hold_auction]
 
@@ -52,6 +62,7 @@ pub fn play_match(solution: Solution, start: State, person: Player) fails Abando
   var state = start, input = io.stdin()
   loop {
     invariant state.keeps_goals_of(start, solution, computer)
+    invariant is_current(state, start)
     invariant hold_auction.calls.size + game.empty_cells(state.position)
       == game.empty_cells(start.position)
 
@@ -63,18 +74,42 @@ pub fn play_match(solution: Solution, start: State, person: Player) fails Abando
     }
 
     proof a_game_in_play_has_room(game, state.position)
-    sale = hold_auction(solution, state, person, edit input)
-    state.purses = sale.purses
-    cell = if sale.winner == person {
-      ask_move(game, state.position, edit input)
-    } else {
-      advice.best_move(solution, state, sale.winner)
-    }
-
-    say("{sale.winner.letter} plays {cell_name(game, cell)}.")
-    proof a_move_fills_one_cell(game, state.position, sale.winner, cell)
-    state = state.after_move(sale.winner, cell)
+    state = play_turn(solution, state, person, edit input)
   }
+}
+
+// The turns so far have taken the match from `start` to this state.
+spec fn is_current(state: State, start: State) -> Bool {
+  if play_turn called { last play_turn returned state } else { state == start }
+}
+
+fn play_turn(solution: Solution, state: State, person: Player, edit input: io.Reader) -> State {
+  proved require state.is_in_play(solution)
+
+  // A turn leaves the purses as its auction did, and adds one stone for that auction's winner. A
+  // person who wins gets the cell that they chose.
+  claim before hold_auction(_, held_in, bidder, _) { held_in == state and bidder == person }
+  claim before ask_move(game, position, _) { game == solution.game and position == state.position }
+  claim if succeeds {
+    last hold_auction returned sold and result.purses == sold.purses and any played: Cell {
+      solution.game.is_move(state.position, played)
+        and result.position == state.position.with_stone(sold.winner, played)
+        and (sold.winner != person or ask_move returned played)
+    }
+  }
+
+  game = solution.game
+  sale = hold_auction(solution, state, person, edit input)
+  paid = State { ..state, purses: sale.purses }
+  cell = if sale.winner == person {
+    ask_move(game, state.position, edit input)
+  } else {
+    advice.best_move(solution, paid, sale.winner)
+  }
+
+  say("{sale.winner.letter} plays {cell_name(game, cell)}.")
+  proof a_move_fills_one_cell(game, state.position, sale.winner, cell)
+  paid.after_move(sale.winner, cell)
 }
 
 fn hold_auction(solution: Solution, state: State, person: Player, edit input: io.Reader) -> Sale {
@@ -87,7 +122,9 @@ fn hold_auction(solution: Solution, state: State, person: Player, edit input: io
   }
 
   // The computer seals one bid, before the person is asked for theirs, and that's the bid it makes.
+  // It depends on nothing but the board and the purses, even if the person has typed ahead.
   claim seal.calls.size <= 1
+  claim before seal(bid) { bid == advice.best_bid(solution, state, person.opponent()) }
   claim before ask_bid(_, _, _) { seal returned _ }
   claim before Purses.settle(_, player, bid, _) { player != person and seal(bid) returned _ }
   claim before Purses.settle(purses, _, _, reply) {
@@ -103,6 +140,9 @@ fn hold_auction(solution: Solution, state: State, person: Player, edit input: io
   claim before ask_bid(purses, player, _) { purses == state.purses and player == person }
   claim before announce_sale(_, _, _, _) { ask_bid returned _ }
   claim before open_seal(_, bid, secret) { ask_bid returned _ and seal(bid) returned secret }
+
+  // No auction counts unless its seal was opened.
+  claim if succeeds { open_seal returned _ }
 
   computer = person.opponent()
   bid = advice.best_bid(solution, state, computer)
@@ -132,6 +172,12 @@ fn seal(bid: Bid) -> Text {
 }
 
 fn open_seal(computer: Player, bid: Bid, secret: Str) {
+  claim if succeeds {
+    io.printed() is some(shown)
+      and shown.contains(" {bid_text(bid)},")
+      and shown.contains("'{secret}'")
+  }
+
   say("{computer.letter} bid {bid_text(bid)}, sealed as '{secret}'.")
 }
 
@@ -182,6 +228,9 @@ fn ask(prompt: Str, edit input: io.Reader) -> Text {
 fn say(line: Str) { io.write_stdout("{line}\n") }
 
 fn outcome_text(outcome: Outcome, person: Player) -> Str {
+  claim (result == "You win.") == (outcome == :won_by(person))
+  claim (result == "The computer wins.") == (outcome == :won_by(person.opponent()))
+
   match outcome {
     :won_by(winner) => if winner == person { "You win." } else { "The computer wins." }
     :drawn => "It's a draw."
