@@ -165,6 +165,13 @@ test "a match asks again after a bid or a move that isn't allowed" with scenario
   })
 }
 
+test "the largest bid is paid in full" with scenarios {
+  with_tool(() => {
+    played = run_command("play hex:1 --chips 65534 --purse 65534", input: "65534\r\nA1")
+    expect played.stdout.ends_with("Purses: X 0*, O 65534\nYou win.\n")
+  })
+}
+
 test "a match whose input ends has no result" with scenarios {
   with_tool(() => {
     played = run_command("play tictactoe", input: each("", "50\n"))

@@ -101,7 +101,11 @@ pub fn cell_name(game: Game, cell: Cell) -> Text {
 
 // Returns the legal move that has this name, if there is one.
 pub fn parse_move(game: Game, position: Position, text: Str) -> Cell? {
-  claim if result is some(cell) { game.is_move(position, cell) }
+  claim if result is some(cell) {
+    game.is_move(position, cell) and cell_name(game, cell) == text.lower_ascii()
+  } else {
+    every move in game.moves(position) { cell_name(game, move) != text.lower_ascii() }
+  }
 
   name = text.lower_ascii()
   for cell in game.moves(position) {
@@ -109,6 +113,12 @@ pub fn parse_move(game: Game, position: Position, text: Str) -> Cell? {
   }
 
   none
+}
+
+// Any legal move can be typed, just as the advice prints it.
+pub proof fn a_move_reads_back(game: Game, position: Position, cell: Cell) {
+  require game.is_move(position, cell)
+  claim parse_move(game, position, cell_name(game, cell)) == cell
 }
 
 // In a bid or a purse, a star stands for the token.
@@ -119,9 +129,17 @@ pub fn chips_text(chips: Int, has_token: Bool) -> Text {
 pub fn bid_text(bid: Bid) -> Text { chips_text(bid.chips, bid.offers_token) }
 
 pub fn parse_bid(text: Str) -> Bid? {
+  claim if result is some(bid) {
+    bid.offers_token == text.ends_with("*")
+      and text.bytes[..text.size - Int(bid.offers_token)].parse_digits(10) == Int(bid.chips)
+  }
+
   number = try text.trim_suffix("*").parse_digits(10)
   Bid { chips: try Chips.of(number), offers_token: text.ends_with("*") }
 }
+
+// Any bid can be typed, just as the advice prints it.
+pub proof fn a_bid_reads_back(bid: Bid) { claim parse_bid(bid_text(bid)) == bid }
 
 pub fn purses_text(purses: Purses) -> Text {
   "X {chips_text(purses.x, purses.token == :x)}, O {chips_text(purses.o, purses.token == :o)}"

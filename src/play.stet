@@ -191,6 +191,17 @@ fn announce_sale(purses: Purses, bid: Bid, reply: Bid, sale: Sale) {
 fn ask_bid(purses: Purses, person: Player, edit input: io.Reader) -> Bid {
   claim if succeeds { purses.allows(person, result) }
 
+  // The bid is the first one typed that's allowed.
+  claim if succeeds {
+    last ask returned typed and notation.parse_bid(typed) == result
+  }
+
+  claim before ask(_, _) {
+    every ask(_, _) returned typed {
+      not (notation.parse_bid(typed) is some(refused) and purses.allows(person, refused))
+    }
+  }
+
   chips = purses.chips(person)
   star = if purses.token == person { ", with * to win a tie" } else { "" }
   loop {
@@ -204,6 +215,15 @@ fn ask_bid(purses: Purses, person: Player, edit input: io.Reader) -> Bid {
 
 fn ask_move(game: Game, position: Position, edit input: io.Reader) -> Cell {
   claim if succeeds { game.is_move(position, result) }
+
+  // The move is the first one typed that's legal.
+  claim if succeeds {
+    last ask returned typed and notation.parse_move(game, position, typed) == result
+  }
+
+  claim before ask(_, _) {
+    every ask(_, _) returned typed { notation.parse_move(game, position, typed) is none }
+  }
 
   loop {
     if notation.parse_move(game, position, ask("Your move: ", edit input)) is some(cell) {
