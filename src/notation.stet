@@ -44,17 +44,53 @@ pub fn game_title(game: Game) -> Text {
   }
 }
 
+// The position has what this line of a board shows, in the first `columns` cells of a row.
+spec fn shows_row(game: Game, position: Position, row: Int, line: Str, columns: Int) -> Bool {
+  columns <= line.size and every column in 0..columns {
+    cell = column * game.height + row
+    has_bit(position.x, cell) == (line[column] is 'x' | 'X')
+      and has_bit(position.o, cell) == (line[column] is 'o' | 'O')
+  }
+}
+
 // Reads rows from the top down, as in x../.o./...
 pub fn parse_position(game: Game, text: Str) -> Position {
   claim if succeeds { game.is_valid(result) }
+  claim if succeeds {
+    typed = text.split('/').list()
+    typed.size == game.height and every level in 0..game.height {
+      shows_row(game, result, level, typed[game.height - 1 - level], game.width)
+    }
+  }
 
   lines = text.split('/').list()
   if lines.size != game.height { fail NotationError.wrong_shape }
 
   var position = Position {}
   for row, line in lines.reversed() {
+    invariant game.is_valid(position)
+    invariant every below in 0..row {
+      shows_row(game, position, below, lines[game.height - 1 - below], game.width)
+    }
+
+    invariant every at in 0..64 {
+      if position.is_taken(at) { at % game.height < row }
+    }
+
     if line.char_count() != game.width { fail NotationError.wrong_shape }
     for column, symbol in line.bytes {
+      invariant game.is_valid(position)
+      invariant every below in 0..row {
+        shows_row(game, position, below, lines[game.height - 1 - below], game.width)
+      }
+
+      invariant shows_row(game, position, row, line, min(column, game.width))
+      invariant every at in 0..64 {
+        if position.is_taken(at) {
+          at % game.height < row or (at % game.height == row and at / game.height < column)
+        }
+      }
+
       player: Player = match symbol {
         'x' | 'X' => :x
         'o' | 'O' => :o

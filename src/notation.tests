@@ -18,7 +18,7 @@ fn drawn(name: Str, board: Str) -> List<Text> {
 
 test "a board is drawn the way up that it was written" {
   expect drawn("drop:3x2:3", "x../oX.") == ["  2  X . .", "  1  O X .", "     a b c"]
-  expect drawn("hex:2", "x./.o") == ["  2  X .", "   1  . O", "       a b"]
+  expect drawn("hex:2", each("x./.o", "X./.O")) == ["  2  X .", "   1  . O", "       a b"]
 }
 
 test "a board that can't come up in the game is refused" {
