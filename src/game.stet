@@ -44,6 +44,17 @@ pub type Game {
   }
 
 pub fn Game.new(kind: Kind, width: Side, height: Side, run: Side) -> Game {
+  claim if succeeds {
+    (result.kind, result.width, result.height, result.run) == (kind, width, height, run)
+  }
+
+  // A game is only refused for the reason that's given.
+  claim if fails GameError.run_too_long { run > width and run > height }
+  claim if fails GameError.uneven_hex { kind == :hex and not (width == height == run) }
+  claim if fails GameError.too_large {
+    width * height > 32 or count_positions(kind, width, height) > 1 << 32
+  }
+
   if run > max(width, height) { fail GameError.run_too_long }
   if kind == :hex and (width != run or height != run) { fail GameError.uneven_hex }
   if width * height > 32 { fail GameError.too_large }
@@ -127,6 +138,12 @@ pub fn Game.moves(self, position: Position) -> List<Cell> {
   claim never panics
   claim every cell: Cell { result.has(cell) == @is_move(position, cell) }
   claim result.is_empty() == @is_full(position)
+
+  // Any empty cell will do, except that a stone that drops needs the floor or a stone under it.
+  claim every cell: Cell {
+    floats = @kind == :drop and cell % @height > 0 and not position.is_taken(cell - 1)
+    result.has(cell) == (cell < @width * @height and not position.is_taken(cell) and not floats)
+  }
 
   var moves = List<Cell>()
   for cell in 0..@cell_count() {

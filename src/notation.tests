@@ -11,6 +11,20 @@ test "games are read by name" {
   expect parse_game("hex:5") fails game.GameError.too_large
 }
 
+test "every name gives the game that it says, unless that can't be won or is too large" {
+  (kind, width, height, run) = (each(Kind.row, Kind.drop), each(1..=9), each(1..=9), each(1..=9))
+  name = "{kind.name}:{width}x{height}:{run}"
+  column_fillings = if kind == :row { F64(3).powi(height) } else { F64(2).powi(height + 1) - 1.0 }
+  if run > width and run > height {
+    expect parse_game(name) fails game.GameError.run_too_long
+  } else if column_fillings.powi(width) > F64(2).powi(32) {
+    expect parse_game(name) fails game.GameError.too_large
+  } else {
+    rules = parse_game(name)
+    expect (rules.kind, rules.width, rules.height, rules.run) == (kind, width, height, run)
+  }
+}
+
 fn drawn(name: Str, board: Str) -> List<Text> {
   rules = parse_game(name)
   board_text(rules, parse_position(rules, board)).lines().map(line => "{line}")
