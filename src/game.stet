@@ -1,6 +1,6 @@
 // The board games, on bitboards. Nothing here knows whose turn it is, since an auction decides
 // that.
-part proofs/game, proofs/lines
+part proofs/game, proofs/lines, proofs/paths
 
 import ./player { Player }
 
@@ -205,6 +205,11 @@ pub fn Game.has_won(self, player: Player, stones: Stones) -> Bool {
   // Except in Hex, a player has won just when they have a straight run that's long enough.
   claim if @kind != :hex and @is_on_board(stones) { result == @has_line(stones) }
 
+  // In Hex, it's just when a chain of their stones joins their two edges.
+  claim if @kind == :hex and @is_on_board(stones) { result == @has_path(player, stones) } by {
+    transposing_turns_paths(self, stones)
+  }
+
   match @kind {
     :row | :drop => @has_run(stones)
     :hex => @joins_left_to_right(if player == :x { stones } else { @transposed(stones) })
@@ -248,18 +253,37 @@ fn Game.has_run(self, stones: Stones) -> Bool {
   upward | across | rising | falling != 0
 }
 
-// Floods from the left column. A hexagon touches the four cells beside it, and two on the rising
-// diagonal.
+// Floods from the left column.
 fn Game.joins_left_to_right(self, stones: Stones) -> Bool {
+  claim if @is_on_board(stones) { result == @has_path(:x, stones) }
+
   var reached = stones & (stone_at(@height) - 1)
+  spec var steps = 0
   loop {
+    invariant 0 <= steps <= reached
+    invariant if @is_on_board(stones) { @are_path_ends(reached, stones, steps) }
     decreases u64.max_value() - reached
 
-    (above, below) = (reached | @up(reached), reached | @down(reached))
-    grown = reached | (stones & (above | below | @right(above) | @left(below)))
-    if grown == reached { return reached >= stone_at(@cell_at(@width - 1, 0)) }
+    grown = @spread(reached, stones)
+    if grown == reached { break }
+    proof if @is_on_board(stones) { spreading_extends_paths(self, reached, stones, steps) }
+    spec steps += 1
     reached = grown
   }
+
+  proof if @is_on_board(stones) {
+    stones_on_the_board_are_small(self, reached)
+    a_settled_flood_decides(self, reached, stones, steps)
+  }
+
+  reached >> @cell_at(@width - 1, 0) != 0
+}
+
+// Adds the stones that touch those reached. A hexagon touches the four cells beside it, and two on
+// the rising diagonal.
+inline fn Game.spread(self, reached: Stones, stones: Stones) -> Stones {
+  (above, below) = (reached | @up(reached), reached | @down(reached))
+  reached | (stones & (above | below | @right(above) | @left(below)))
 }
 
 inline fn Game.up(self, stones: Stones) -> Stones { (stones <<% 1) & ~@bottom_row }
