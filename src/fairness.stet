@@ -1,6 +1,6 @@
 // Finds the split of the chips that favors neither player.
 import ./advice { State, needed }
-import ./auction { Purses }
+import ./auction { Chips, Purses }
 import ./game { Position }
 import ./player { Player }
 import ./solver { Solution }
@@ -59,6 +59,12 @@ pub fn fairest_split(solution: Solution, position: Position) -> Split {
     if is_fair(solution, position, purses) { result.balance == :drawn }
   }
 
+  // Of several fair splits, it gives the middle one.
+  claim if result.balance == :drawn {
+    fair = all_splits(solution.total).filter(purses => is_fair(solution, position, purses))
+    result.purses == fair[fair.size / 2]
+  }
+
   // Otherwise one chip tips the game, or only the token can matter.
   claim if result.balance == :knife_edge { is_knife_edge(solution, position, result.purses) }
   claim if result.balance == :one_sided {
@@ -69,11 +75,7 @@ pub fn fairest_split(solution: Solution, position: Position) -> Split {
   (x_wins, o_wins) = (needed(solution, position, :x, :win), needed(solution, position, :o, :win))
   proof thresholds_say_who_wins(solution, position)
 
-  // These run from X's poorest to X's richest, counting the token as half a chip.
-  splits = List.filled_by(2 * (total + 1), step => {
-    Purses.split(total, :x, step / 2, token: if step % 2 == 0 { :o } else { :x })
-  })
-
+  splits = all_splits(total)
   prove every purses in splits { purses.total() == total }
   prove every purses: Purses {
     if purses.total() == total { splits.has(purses) }
@@ -98,6 +100,18 @@ pub fn fairest_split(solution: Solution, position: Position) -> Split {
   }
 
   Split { purses: splits[splits.size / 2], balance: :one_sided }
+}
+
+// These run from X's poorest to X's richest, counting the token as half a chip.
+fn all_splits(total: Chips) -> List<Purses> {
+  claim result.size == 2 * (total + 1)
+  claim every half_chips, purses in result {
+    purses.total() == total and 2 * purses.x + Int(purses.token == :x) == half_chips
+  }
+
+  List.filled_by(2 * (total + 1), step => {
+    Purses.split(total, :x, step / 2, token: if step % 2 == 0 { :o } else { :x })
+  })
 }
 
 // Gives the token to `holder`, and moves as few of the fairest split's chips as make up for that.
