@@ -152,6 +152,8 @@ proof fn thresholds_say_who_wins(solution: Solution, position: Position) {
     }
   } by {
     advice.stated_thresholds_are_exact(solution, State { position, purses }, :x)
+
+    // The same goes for O.
     advice.stated_thresholds_are_exact(solution, State { position, purses }, :o)
   }
 }

@@ -222,6 +222,7 @@ fn Game.has_run(self, stones: Stones) -> Bool {
 
   var upward = stones, across = stones, rising = stones, falling = stones
   for length in 1..@run {
+    // Each set has the stones that end a run of this length.
     invariant @are_line_ends(upward, stones, Line { right: 0, up: 1, length })
     invariant @are_line_ends(across, stones, Line { right: 1, up: 0, length })
 

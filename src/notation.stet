@@ -68,18 +68,8 @@ pub fn parse_position(game: Game, text: Str) -> Position {
 
   var position = Position {}
   for row, line in lines.reversed() {
-    invariant game.is_valid(position)
-    invariant every below in 0..row {
-      shows_row(game, position, below, lines[game.height - 1 - below], game.width)
-    }
-
-    invariant every at in 0..64 {
-      if position.is_taken(at) { at % game.height < row }
-    }
-
     if line.char_count() != game.width { fail NotationError.wrong_shape }
     for column, symbol in line.bytes {
-      invariant game.is_valid(position)
       invariant every below in 0..row {
         shows_row(game, position, below, lines[game.height - 1 - below], game.width)
       }

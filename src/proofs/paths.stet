@@ -69,22 +69,13 @@ proof fn spreading_reaches_the_neighbors(
   claim game.has_stone(game.spread(ends, stones), column, row)
     == (game.has_stone(ends, column, row) or (game.has_stone(stones, column, row) and touches))
 
-  cell = column * game.height + row
-  prove 0 <= cell < game.cell_count()
-  prove (cell + game.height < game.cell_count()) == (column + 1 < game.width)
-  prove (cell >= game.height) == (column > 0)
+  // No shift wraps from the top of one column to the bottom of the next.
   the_bottom_row_is_row_zero(game, column, row)
   the_bottom_row_is_row_zero(game, column - 1, row)
   the_bottom_row_is_row_zero(game, column, row + 1)
   the_bottom_row_is_row_zero(game, column + 1, row + 1)
   the_bottom_row_is_row_zero(game, column + 1, 0)
   the_bottom_row_is_row_zero(game, column + 2, 0)
-  prove has_bit(game.up(ends), cell) == game.has_stone(ends, column, row - 1)
-  prove has_bit(game.down(ends), cell) == game.has_stone(ends, column, row + 1)
-  prove has_bit(game.down(ends), cell + game.height) == game.has_stone(ends, column + 1, row + 1)
-  prove if column > 0 {
-    has_bit(game.up(ends), cell - game.height) == game.has_stone(ends, column - 1, row - 1)
-  }
 }
 
 proof fn the_bottom_row_is_row_zero(game: Game, column: Int, row: Int) {
@@ -104,8 +95,6 @@ proof fn spreading_extends_paths(game: Game, ends: Stones, stones: Stones, steps
     if 0 <= column < game.width and 0 <= row < game.height {
       spreading_reaches_the_neighbors(game, ends, stones, column, row)
     }
-
-    unfold game.ends_path(:x, stones, column, row, steps + 1)
   }
 }
 
@@ -150,8 +139,6 @@ proof fn a_settled_flood_decides(game: Game, ends: Stones, stones: Stones, steps
       a_settled_flood_stays(game, ends, stones, steps, other)
     }
   }
-
-  unfold game.has_path(:x, stones)
 }
 
 proof fn transposing_turns_path_ends(game: Game, stones: Stones, steps: Int) {
@@ -162,18 +149,9 @@ proof fn transposing_turns_path_ends(game: Game, stones: Stones, steps: Int) {
       game.ends_path(:o, stones, column, row, steps)
         == game.ends_path(:x, game.transposed(stones), row, column, steps)
     }
-  } by {
-    transposing_swaps_rows_and_columns(game, stones, column, row)
-    unfold game.ends_path(:o, stones, column, row, steps)
-    unfold game.ends_path(:x, game.transposed(stones), row, column, steps)
   }
 
   if steps >= 0 { transposing_turns_path_ends(game, stones, steps - 1) }
-}
-
-proof fn transposing_swaps_rows_and_columns(game: Game, stones: Stones, column: Int, row: Int) {
-  require game.width == game.height
-  claim game.has_stone(game.transposed(stones), row, column) == game.has_stone(stones, column, row)
 }
 
 proof fn transposing_turns_paths(game: Game, stones: Stones) {
