@@ -110,6 +110,13 @@ test "advise says what a purse can force, and how" with scenarios {
   })
 }
 
+test "advice that needs the token has its star" with scenarios {
+  with_tool(() => {
+    expect run_command("advise tictactoe --board xx./oo./...").stdout
+      .ends_with("X can force a win.\nBid 50*. If that wins the auction, play c3.\n")
+  })
+}
+
 test "what the command line leaves out is as in the fair purses" with scenarios {
   (options, purses) = each(
     ("", "X 1, O 7*"),
@@ -161,6 +168,24 @@ test "a match asks again after a bid or a move that isn't allowed" with scenario
       "O plays b1.",
       "Purses: X 3, O 1*",
       "It's a draw.",
+    ]
+  })
+}
+
+test "a match shows the person's side, the price of each move and the board after it"
+    with scenarios {
+  with_tool(() => {
+    played = run_command("play row:2x1:1 --chips 4 --as o --purse 4", input: "3\nb1\n")
+    expect played.stdout.starts_with("1 in a row, on a 2 by 1 board. You are O.\n")
+    expect played.stdout.lines().last_items(8) == [
+      "O wins the auction, and pays 3 chips.",
+      "Your move: O plays b1.",
+      "",
+      "  1  . O",
+      "     a b",
+      "",
+      "Purses: X 3*, O 1",
+      "You win.",
     ]
   })
 }

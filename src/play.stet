@@ -47,6 +47,15 @@ pub fn play_match(solution: Solution, start: State, person: Player) fails Abando
     }
   }
 
+  // The board and the purses that the person sees are the current ones.
+  claim before board_text(_, shown) {
+    any now: State { is_current(now, start) and shown == now.position }
+  }
+
+  claim before purses_text(shown) {
+    any now: State { is_current(now, start) and shown == now.purses }
+  }
+
   // The total number of chips never changes.
   claim before purses_text(purses) { purses.x + purses.o == solution.total }
 

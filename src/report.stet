@@ -108,6 +108,15 @@ pub fn suggestion(solution: Solution, state: State, player: Player) -> Text {
 }
 
 fn plan_text(game: Game, plan: Plan) -> Text {
+  // The guarantee needs all of the plan, down to the bid's star.
+  claim result.starts_with("Bid {notation.bid_text(plan.bid)}.")
+  claim if plan.move_if_token_spent == plan.move {
+    result.ends_with("play {cell_name(game, plan.move)}.")
+  } else {
+    (kept, spent) = (cell_name(game, plan.move), cell_name(game, plan.move_if_token_spent))
+    result.ends_with("play {kept}, or {spent} if it cost the token.")
+  }
+
   bid = notation.bid_text(plan.bid)
   text = "Bid {bid}. If that wins the auction, play {cell_name(game, plan.move)}"
   if plan.move_if_token_spent == plan.move { return "{text}." }

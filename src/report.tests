@@ -29,6 +29,7 @@ fn check_plan(solution: Solution, state: State, player: Player) -> Text {
   plan = plan_text(solution.game, advice.best_plan(solution, state, player))
   words = plan.words().map(word => word.trim_suffix(".").trim_suffix(","))
   bid = notation.parse_bid(words[1]) else panic("the plan starts with its bid")
+  expect bid == advice.best_bid(solution, state, player)
   cells = words.filter_map(word => notation.parse_move(solution.game, state.position, word))
   for chips in 0..=state.purses.chips(player.opponent()) {
     sale = state.purses.settle(player, bid, Bid { chips })
