@@ -44,6 +44,20 @@ test "each kind of balance means what it says, by a search of every purse" {
   }
 }
 
+test "moving the token moves no more chips than it takes to keep the purses fair" {
+  game = notation.parse_game("tictactoe")
+  position = notation.parse_position(game, each(".../.../...", "x../.o./...", "xo./ox./..o"))
+  (total, token) = (each(0..=20), each(Player.all))
+  solution = solver.solve(game, total)
+  fair = List
+    .filled_by(total + 1, x => Purses { x, o: total - x, token })
+    .filter(purses => advice.prospect(solution, State { position, purses }, :x) == :draw)
+  given = fairest_split(solution, position).purses
+  if fair.min_by(purses => (purses.x - given.x).abs()) is some(nearest) {
+    expect fairest_purses(solution, position, token) == nearest
+  }
+}
+
 test "an empty board is fair with even purses, and an odd chip goes against the token" {
   game = notation.parse_game("tictactoe")
   expect fairest_split(solver.solve(game, 100), Position {}).purses
