@@ -12,6 +12,12 @@ The spec leaves these open. Each has the answer that the program uses.
   Hex, the program says so and gives a split that one chip would tip.
 - **How small is small?** A side has at most 9 cells, and a game at most 2^32 positions. There are
   at most 65,534 chips, so that a threshold fits in two bytes.
+- **Should a game that's too large for the machine be refused?** It isn't. The largest takes 18 GB,
+  and without that the program runs out of memory. A lower limit would shut out larger machines.
+- **Should the computer's bid be hard to guess?** It isn't: `advise` for its side gives it. The
+  computer still gets all that it can force. It could choose among its safe bids at random.
+- **Should `--purse` alone move the token, if that would make the match fair?** It doesn't. The
+  token stays with its holder in the fair purses.
 
 ## Rules that must always hold
 1. The total number of chips never changes.
@@ -32,5 +38,5 @@ The spec leaves these open. Each has the answer that the program uses.
 - A player with no safe bid is told so, and is still given a bid and a move.
 - `--board` may have any number of each player's stones, but not a finished game or a floating stone.
 - A bid or a move that isn't allowed is asked for again, and the computer's sealed bid stands.
-- The exit code is 2 for a bad command line, 1 if the input ends during a match or the output fails,
-  and otherwise 0, whoever wins.
+- The exit code is 2 for a bad command line, 1 if the input ends or fails during a match or the
+  output fails, 102 if the system refuses the memory, and otherwise 0, whoever wins.

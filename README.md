@@ -18,7 +18,8 @@ bid of `5*` wins a tie and hands the token over, while a plain `5` loses the tie
 
 `--chips` is the total, from 0 to 65,534, and is 100 unless you say. `--board` starts from a
 position, top row first. For `advise` and `play`, `--as` is your side, `--purse` your share of the
-chips and `--token` its holder. They default to X and the fair purses.
+chips and `--token` its holder. They default to X and the fair purses. If you give just `--token`,
+the chips are shared out as fairly as they can be for that holder.
 
     $ tmp/bidding advise tictactoe --board x../.o./... --as o --purse 60 --token x
       3  X . .
@@ -67,17 +68,25 @@ src/perfect_play.stet, by every bid, reply and move, with no mention of threshol
 - **The solver** stores one entry for each position, and finishes without a panic.
 - **Advice.** A player who starts with the threshold for a win, and at each turn makes the bid and
   the move that `advise` works out, wins against any legal bids and moves. With the threshold for a
-  draw, they don't lose. The match ends within a turn for each empty cell.
+  draw, they don't lose. The match ends within a turn for each empty cell. The sentence that gives
+  the plan has that bid, with its star, and those moves.
 - **The computer** keeps the same promise in `play`. A match never panics, has at most one auction
   for each empty cell, and only stops without a result if the input or the output gives out.
+- **No cheating.** A match starts with the side, chips and token in your options. Each turn leaves
+  the purses as its auction did and adds one stone for the winner, on your cell if you won. The
+  result that's announced is the one on the last board.
 - **The seal.** In each auction the computer seals one bid before it asks for yours, and that's the
   bid it makes and reveals. Until you've bid, the auction shows only its prompts and the SHA-256 of
   that bid with 96 fresh random bits.
-- **Fair purses.** With purses that are called fair, neither player can force a win, and some are
-  found if there are any. If there are none, it's true as stated that one chip tips the game from X
-  to O, or else that moving chips doesn't change the winner.
-- **Rules.** The legal moves are just the empty cells where a stone wouldn't float. Except in Hex, a
-  player has won just when they have K in a straight line.
+- **Fair purses.** With purses that are called fair, neither player can force a win. If there are
+  any, the middle split is chosen. If there are none, it's true as stated that one chip tips the
+  game from X to O, or else that moving chips doesn't change the winner. Without `--purse`, `advise`
+  and `play` start from fair purses if the token's holder has any.
+- **Rules.** The legal moves are just the empty cells where a stone wouldn't float. A player has won
+  just when they have K in a straight line, or in Hex a chain that joins their two edges.
+- **What you type.** At a prompt, the first answer that's a legal bid or move is the one that
+  counts, and any legal one can be typed as the advice prints it. A board that's accepted is legal,
+  and has the stones that you typed.
 
 The proofs assume that memory doesn't run out, and that Stet's own libraries are right. They don't
 show that SHA-256 hides a bid or that the random bytes are unpredictable. Nor is the computer's bid
@@ -85,12 +94,11 @@ hard to guess: it's the one that `advise` gives its side, and the promise holds 
 it.
 
 ## What's only tested
-- Who has won in Hex, which the proofs take as given. It's compared with a plain search for a path,
-  for every set of stones on every board.
-- Reading the command line, boards, bids and moves, and the exit codes. It's proved only that a
-  board, a bid or a move that's accepted is legal, and not that it's the one that you typed.
-- Putting the answers into words. On small games, the printed thresholds and verdicts are compared
-  with a search of every purse, bid and move, and the printed plan is followed for both players.
-- That the middle one of several fair splits is chosen, and that the purses default to it.
+- Reading the options and the game's name, that every legal board is accepted, trimming a typed
+  line, and the exit codes. It's proved that no command line is refused once solving has begun.
+- Drawing the board, and the rest of the wording: the tables, verdicts, purses and prices. On small
+  games, the printed thresholds and verdicts are compared with a search of every purse, bid and
+  move, and the printed plan is followed for both players.
+- That `--token` moves no more chips than it has to.
 
 Time and memory were measured by hand.
