@@ -1,23 +1,7 @@
 # Notes
 
 ## Open questions
-The spec leaves these open. Each has the answer that the program uses.
-
-- **Which games?** Three families in which a move adds a stone: k in a row, the same with stones
-  that drop down a column, and Hex. Games whose positions can repeat are left out.
-- **How does the token break a tie?** As in Develin and Payne's "Discrete bidding games": its holder
-  either wins the tie and hands the token over, or loses the tie and keeps it.
-- **May the winning bidder pass, or make the other player move?** No, the winner has to move.
-- **What is a fair purse?** One with which neither player can force a win. If there's none, as in
-  Hex, the program says so and gives a split that one chip would tip.
-- **How small is small?** A side has at most 9 cells, and a game at most 2^32 positions. There are
-  at most 65,534 chips, so that a threshold fits in two bytes.
-- **Should a game that's too large for the machine be refused?** It isn't. The largest takes 18 GB,
-  and without that the program runs out of memory. A lower limit would shut out larger machines.
-- **Should the computer's bid be hard to guess?** It isn't: `advise` for its side gives it. The
-  computer still gets all that it can force. It could choose among its safe bids at random.
-- **Should `--purse` alone move the token, if that would make the match fair?** It doesn't. The
-  token stays with its holder in the fair purses.
+None.
 
 ## Rules that must always hold
 1. The total number of chips never changes.
@@ -25,9 +9,26 @@ The spec leaves these open. Each has the answer that the program uses.
 3. With at least the stated threshold, following the advice wins against any bids and moves.
 4. A threshold is the fewest chips that will do: with one fewer, the other player can stop me.
 5. The computer fixes its bid before it sees mine.
-6. Millions of positions take a few bytes each, however many chips there are.
+6. Millions of positions take a few bytes each, however many chips there are. A game from a file
+   takes about 8 at most.
+7. In a game from a file, a player wins just when they hold one of their own sets, or `full` gives
+   them the board.
+8. No stone goes on a hole.
+9. Rules 3 and 4 hold for both sides, however unlike their goals, and the computer gets all that it
+   can force.
 
 ## Other rules
+- In every game a move adds a stone. Games whose positions can repeat are left out.
+- Ties are as in Develin and Payne's "Discrete bidding games": the token's holder either wins the tie
+  and hands the token over, or loses the tie and keeps it.
+- The winning bidder has to move, and can't pass or make the other player move.
+- A purse is fair if neither player can force a win. If there's none, as in Hex, the program says so
+  and gives a split that one chip would tip.
+- A side has at most 9 cells. A built-in game has at most 2^32 positions, and one from a file 2^31.
+  There are at most 65,534 chips, so that a threshold fits in two bytes.
+- A game that's too large for the machine isn't refused, and runs out of memory.
+- The computer's bid needn't be hard to guess: `advise` for its side gives it.
+- `--purse` alone doesn't move the token, which stays with its holder in the fair purses.
 - A threshold for a draw guarantees a draw or better. One that no purse reaches is shown as "never".
 - If several splits are fair, the middle one is given, counting the token as half a chip.
 - If none is fair, `advise` and `play` default to a split with which X just wins, or to even purses
@@ -38,5 +39,13 @@ The spec leaves these open. Each has the answer that the program uses.
 - A player with no safe bid is told so, and is still given a bid and a move.
 - `--board` may have any number of each player's stones, but not a finished game or a floating stone.
 - A bid or a move that isn't allowed is asked for again, and the computer's sealed bid stands.
-- The exit code is 2 for a bad command line, 1 if the input ends or fails during a match or the
-  output fails, 102 if the system refuses the memory, and otherwise 0, whoever wins.
+- In a game file, only a cell's letter may be a capital, so `X wins a1` is an unknown statement. A
+  cell outside a1 to i9 is malformed, and so is a board with a space or a stone in it.
+- A tab counts as a space, a comment may be indented, and a title has one space between its words. A
+  `#` later in a line is ordinary text.
+- A game file is UTF-8, with or without a byte-order mark. Any other counts as one that can't be read.
+- Of a file's faults, a bad line is reported first, then a missing `name` or `board`, and then too
+  many positions. Sets are held against the first `board`, even if it's too large to solve.
+- A winning set counts in `Winning sets` even if it contains another.
+- The exit code is 2 for a bad command line or game file, 1 if the input ends or fails during a match
+  or the output fails, 102 if the system refuses the memory, and otherwise 0, whoever wins.
