@@ -1,7 +1,8 @@
 // The board games, on bitboards. Nothing here knows whose turn it is, since an auction decides
 // that.
-part proofs/game, proofs/lines, proofs/paths
+part proofs/game
 
+import ./family { Family, Kind, transposing_undoes_itself }
 import ./player { Player }
 
 // A row's number is one digit.
@@ -15,11 +16,6 @@ pub type Stones = u64
 
 const max_positions = 1 << 32
 
-pub type Kind =
-  | row   // a stone goes on any empty cell, and a straight run wins
-  | drop  // the same, but a stone falls to the bottom of its column
-  | hex   // X joins left to right, and O joins top to bottom
-
 pub data Position { x: Stones = 0, o: Stones = 0 }
 
 pub type Outcome = won_by(Player) | drawn
@@ -30,22 +26,14 @@ pub table GameError | message: Str {
   too_large         | "the game has more than 2^32 positions, which is too many to solve"
 }
 
-pub type Game {
-  pub readonly kind: Kind,
-  pub readonly width: Side,
-  pub readonly height: Side,
-  pub readonly run: Side,  // The fewest stones that can win.
-  bottom_row: Stones,
-} where width * height <= 32
-  claim if @kind == :hex { @width == @height }
-  claim count_positions(@kind, @width, @height) <= max_positions
-  claim every cell in 0..64 {
-    has_bit(@bottom_row, cell) == (cell < @width * @height and cell % @height == 0)
-  }
+pub type Game { pub readonly width: Side, pub readonly height: Side, pub readonly family: Family }
+  claim @width == @family.width and @height == @family.height
+  claim count_positions(@family.kind, @width, @height) <= max_positions
 
 pub fn Game.new(kind: Kind, width: Side, height: Side, run: Side) -> Game {
   claim if succeeds {
-    (result.kind, result.width, result.height, result.run) == (kind, width, height, run)
+    (result.family.kind, result.width, result.height, result.family.run)
+      == (kind, width, height, run)
   }
 
   // A game is only refused for the reason that's given.
@@ -60,16 +48,7 @@ pub fn Game.new(kind: Kind, width: Side, height: Side, run: Side) -> Game {
   if width * height > 32 { fail GameError.too_large }
   if count_positions(kind, width, height) > max_positions { fail GameError.too_large }
 
-  var bottom_row: Stones = 0
-  for column in 0..width {
-    prove every cell in column * height..column * height + height {
-      cell % height == cell - column * height
-    }
-
-    bottom_row |= stone_at(column * height)
-  }
-
-  Game { kind, width, height, run, bottom_row }
+  Game { width, height, family: Family.new(kind, width, height, run) }
 }
 
 // Either player may win any number of auctions, so this counts every way to fill the board.
@@ -108,7 +87,7 @@ pub fn Game.cell_at(self, column: Int, row: Int) -> Cell { column * @height + ro
 // A stack is a series of cells that fill in order. It's a column if stones drop, and otherwise one
 // cell, so that all the games share their moves and their ranking.
 pub fn Game.stack_height(self) -> Side {
-  if @kind == :drop { @height } else { 1 }
+  if @family.kind == :drop { @height } else { 1 }
 }
 
 pub fn Game.stack_count(self) -> Int {
@@ -125,7 +104,7 @@ pub fn Game.position_count(self) -> Int {
   claim terminates
   claim result == @stack_states().power(@stack_count()) and result <= 1 << 32
 
-  count_positions(@kind, @width, @height)
+  count_positions(@family.kind, @width, @height)
 }
 
 // Whether a stone on this cell would be at the bottom of its stack, or on top of another.
@@ -141,7 +120,7 @@ pub fn Game.moves(self, position: Position) -> List<Cell> {
 
   // Any empty cell will do, except that a stone that drops needs the floor or a stone under it.
   claim every cell: Cell {
-    floats = @kind == :drop and cell % @height > 0 and not position.is_taken(cell - 1)
+    floats = @family.kind == :drop and cell % @height > 0 and not position.is_taken(cell - 1)
     result.has(cell) == (cell < @width * @height and not position.is_taken(cell) and not floats)
   }
 
@@ -168,126 +147,15 @@ pub fn Game.outcome(self, position: Position) -> Outcome? {
 // Returns the position in which X stands as `player` does in this one.
 pub fn Game.seen_by(self, player: Player, position: Position) -> Position {
   if player == :x { return position }
-  match @kind {
+  match @family.kind {
     :row | :drop => Position { x: position.o, o: position.x }
-    :hex => Position { x: @transposed(position.o), o: @transposed(position.x) }
+    :hex => Position { x: @family.transposed(position.o), o: @family.transposed(position.x) }
   }
-}
-
-fn Game.transposed(self, stones: Stones) -> Stones {
-  require @width == @height
-  claim never panics
-  claim every cell in 0..64 {
-    has_bit(result, cell) == (cell < @cell_count() and has_bit(stones, @transposed_cell(cell)))
-  }
-
-  var mirrored: Stones = 0
-  for cell in 0..@cell_count() {
-    invariant every other in 0..64 {
-      from = @transposed_cell(other)
-      has_bit(mirrored, other) == (from < cell and has_bit(stones, from))
-    }
-
-    proof transposing_undoes_itself(self)
-    prove @transposed_cell(cell) == cell % @height * @height + cell / @height
-
-    if stones & stone_at(cell) == 0 { continue }
-    mirrored |= stone_at(@cell_at(column: cell % @height, row: cell / @height))
-  }
-
-  mirrored
 }
 
 pub fn Game.has_won(self, player: Player, stones: Stones) -> Bool {
   claim never panics
   claim terminates
 
-  // Except in Hex, a player has won just when they have a straight run that's long enough.
-  claim if @kind != :hex and @is_on_board(stones) { result == @has_line(stones) }
-
-  // In Hex, it's just when a chain of their stones joins their two edges.
-  claim if @kind == :hex and @is_on_board(stones) { result == @has_path(player, stones) } by {
-    transposing_turns_paths(self, stones)
-  }
-
-  match @kind {
-    :row | :drop => @has_run(stones)
-    :hex => @joins_left_to_right(if player == :x { stones } else { @transposed(stones) })
-  }
+  @family.has_won(player, stones)
 }
-
-// Each pass keeps the stones that end a run which is one longer, in each of four directions.
-fn Game.has_run(self, stones: Stones) -> Bool {
-  claim if @is_on_board(stones) { result == @has_line(stones) }
-
-  var upward = stones, across = stones, rising = stones, falling = stones
-  for length in 1..@run {
-    // Each set has the stones that end a run of this length.
-    invariant @are_line_ends(upward, stones, Line { right: 0, up: 1, length })
-    invariant @are_line_ends(across, stones, Line { right: 1, up: 0, length })
-
-    // The diagonals work in the same way.
-    invariant @are_line_ends(rising, stones, Line { right: 1, up: 1, length })
-      and @are_line_ends(falling, stones, Line { right: 1, up: -1, length })
-
-    // A stone ends a longer run just when it's one step on from the end of a run.
-    proof {
-      a_step_extends_lines(self, upward, stones, Line { right: 0, up: 1, length })
-      a_step_extends_lines(self, across, stones, Line { right: 1, up: 0, length })
-      a_step_extends_lines(self, rising, stones, Line { right: 1, up: 1, length })
-      a_step_extends_lines(self, falling, stones, Line { right: 1, up: -1, length })
-    }
-
-    upward = stones & @up(upward)
-    across = stones & @right(across)
-    rising = stones & @right(@up(rising))
-    falling = stones & @right(@down(falling))
-  }
-
-  proof {
-    a_line_has_an_end(self, upward, stones, Line { right: 0, up: 1, length: @run })
-    a_line_has_an_end(self, across, stones, Line { right: 1, up: 0, length: @run })
-    a_line_has_an_end(self, rising, stones, Line { right: 1, up: 1, length: @run })
-    a_line_has_an_end(self, falling, stones, Line { right: 1, up: -1, length: @run })
-  }
-
-  upward | across | rising | falling != 0
-}
-
-// Floods from the left column.
-fn Game.joins_left_to_right(self, stones: Stones) -> Bool {
-  claim if @is_on_board(stones) { result == @has_path(:x, stones) }
-
-  var reached = stones & (stone_at(@height) - 1)
-  spec var steps = 0
-  loop {
-    invariant 0 <= steps <= reached
-    invariant if @is_on_board(stones) { @are_path_ends(reached, stones, steps) }
-    decreases u64.max_value() - reached
-
-    grown = @spread(reached, stones)
-    if grown == reached { break }
-    proof if @is_on_board(stones) { spreading_extends_paths(self, reached, stones, steps) }
-    spec steps += 1
-    reached = grown
-  }
-
-  proof if @is_on_board(stones) {
-    stones_on_the_board_are_small(self, reached)
-    a_settled_flood_decides(self, reached, stones, steps)
-  }
-
-  reached >> @cell_at(@width - 1, 0) != 0
-}
-
-// Adds the stones that touch those reached. A hexagon touches the four cells beside it, and two on
-// the rising diagonal.
-inline fn Game.spread(self, reached: Stones, stones: Stones) -> Stones {
-  (above, below) = (reached | @up(reached), reached | @down(reached))
-  reached | (stones & (above | below | @right(above) | @left(below)))
-}
-
-inline fn Game.up(self, stones: Stones) -> Stones { (stones <<% 1) & ~@bottom_row }
-inline fn Game.down(self, stones: Stones) -> Stones { (stones & ~@bottom_row) >> 1 }
-inline fn Game.right(self, stones: Stones) -> Stones { stones <<% @height }
-inline fn Game.left(self, stones: Stones) -> Stones { stones >> @height }

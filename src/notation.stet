@@ -1,6 +1,7 @@
 // Reads and writes games, boards, cells and bids.
 import ./auction { Bid, Chips, Purses }
-import ./game { Cell, Game, Kind, Position, Side }
+import ./family { Kind }
+import ./game { Cell, Game, Position, Side }
 import ./player { Player }
 
 pub table NotationError | message: Str {
@@ -37,9 +38,9 @@ fn parse_length(text: Str) -> Side {
 
 pub fn game_title(game: Game) -> Text {
   board = "{game.width} by {game.height}"
-  match game.kind {
-    :row => "{game.run} in a row, on a {board} board"
-    :drop => "{game.run} in a row, on a {board} board where stones drop"
+  match game.family.kind {
+    :row => "{game.family.run} in a row, on a {board} board"
+    :drop => "{game.family.run} in a row, on a {board} board where stones drop"
     :hex => "Hex, on a {board} board: X joins left to right, and O top to bottom"
   }
 }
@@ -103,7 +104,7 @@ pub fn parse_position(game: Game, text: Str) -> Position {
 
 // Each row of a Hex board is half a cell further right than the one above.
 pub fn board_text(game: Game, position: Position) -> Text {
-  slant = if game.kind == :hex { " " } else { "" }
+  slant = if game.family.kind == :hex { " " } else { "" }
   var text = ""
   for row in reverse 0..game.height {
     text.add("{slant.repeat(game.height - 1 - row)}  {row + 1} ")

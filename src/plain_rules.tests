@@ -17,7 +17,7 @@ pub fn moves(game: Game, position: Position) -> List<Int> {
     for row in 0..game.height {
       if owner(game, position, column, row) is not none { continue }
       cells.push(column * game.height + row)
-      if game.kind == :drop { break }
+      if game.family.kind == :drop { break }
     }
   }
 
@@ -32,7 +32,7 @@ pub fn after(position: Position, player: Player, cell: Int) -> Position {
 
 pub fn outcome(game: Game, position: Position) -> Outcome? {
   for player in Player.all {
-    has_won = if game.kind == :hex {
+    has_won = if game.family.kind == :hex {
       has_path(game, position, player)
     } else {
       has_run(game, position, player)
@@ -53,7 +53,7 @@ fn has_run(game: Game, position: Position, player: Player) -> Bool {
           length += 1
         }
 
-        if length >= game.run { return true }
+        if length >= game.family.run { return true }
       }
     }
   }

@@ -1,4 +1,4 @@
-import ./game { Kind }
+import ./family { Kind }
 import ./notation
 import ./plain_search { Search }
 

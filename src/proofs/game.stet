@@ -59,24 +59,9 @@ pub proof fn same_cells_same_stones(a: Stones, b: Stones) {
   claim a == b by bits
 }
 
-// Numbers that are off the board stay as they are.
-spec fn Game.transposed_cell(self, cell: Int) -> Int {
-  opaque
-
-  require @width == @height
-  claim if 0 <= cell < @cell_count() { 0 <= result < @cell_count() } else { result == cell }
-
-  if 0 <= cell < @cell_count() { cell % @height * @height + cell / @height } else { cell }
-}
-
-proof fn transposing_undoes_itself(game: Game) {
-  require game.width == game.height
-  claim every cell in 0..64 { game.transposed_cell(game.transposed_cell(cell)) == cell }
-}
-
 // Where this cell is in the position that O sees.
 pub spec fn Game.mirrored_cell(self, cell: Cell) -> Cell {
-  if @kind == :hex { @transposed_cell(cell) } else { cell }
+  if @family.kind == :hex { @family.transposed_cell(cell) } else { cell }
 }
 
 pub proof fn a_mirror_has_the_same_moves(game: Game, position: Position, cell: Cell) {
@@ -90,8 +75,8 @@ pub proof fn a_mirror_follows_a_move(game: Game, position: Position, player: Pla
   claim game.seen_by(:o, position.with_stone(player, cell))
     == game.seen_by(:o, position).with_stone(player.opponent(), game.mirrored_cell(cell))
 
-  if game.kind != :hex { return }
-  transposing_undoes_itself(game)
+  if game.family.kind != :hex { return }
+  transposing_undoes_itself(game.family)
   moved_first = game.seen_by(:o, position.with_stone(player, cell))
   mirrored_first =
     game.seen_by(:o, position).with_stone(player.opponent(), game.mirrored_cell(cell))
@@ -107,10 +92,10 @@ pub proof fn a_mirror_swaps_the_winner(game: Game, position: Position) {
   claim game.has_won(:o, mirror.o) == game.has_won(:x, position.x)
   claim game.is_full(mirror) == game.is_full(position)
 
-  unfold Game.has_won
-  if game.kind == :hex {
-    transposing_undoes_itself(game)
-    same_cells_same_stones(game.transposed(mirror.o), position.x)
+  unfold Family.has_won
+  if game.family.kind == :hex {
+    transposing_undoes_itself(game.family)
+    same_cells_same_stones(game.family.transposed(mirror.o), position.x)
   }
 
   prove every cell: Cell {
@@ -136,6 +121,10 @@ pub proof fn a_game_in_play_has_room(game: Game, position: Position) {
   prove every cell: Cell {
     if game.is_move(position, cell) { game.empty_cells(position) > 0 }
   }
+}
+
+pub spec fn Game.is_on_board(self, stones: Stones) -> Bool {
+  every cell in @cell_count()..64 { not has_bit(stones, cell) }
 }
 
 pub proof fn stones_on_the_board_are_small(game: Game, stones: Stones) {
