@@ -1,7 +1,8 @@
 // Who has won in the built-in games, on bitboards.
 part proofs/lines, proofs/paths
 
-import ./game { Cell, Side, Stones, stone_at }
+import ./board { Side }
+import ./game { Cell, Stones, stone_at }
 import ./player { Player }
 
 pub type Kind =

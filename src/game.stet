@@ -2,13 +2,11 @@
 // that.
 part proofs/game
 
+import ./board { Board, Place, Side }
 import ./family { Family, Kind, transposing_undoes_itself }
 import ./player { Player }
 
-// A row's number is one digit.
-pub type Side = Int where 1 <= it <= 9
-
-// Cells are numbered up each column, from the bottom left.
+// A cell's number on a board that's small enough to solve.
 pub type Cell = Int where 0 <= it < 32
 
 // A set of cells, with a bit for each.
@@ -26,14 +24,14 @@ pub table GameError | message: Str {
   too_large         | "the game has more than 2^32 positions, which is too many to solve"
 }
 
-pub type Game { pub readonly width: Side, pub readonly height: Side, pub readonly family: Family }
-  claim @width == @family.width and @height == @family.height
-  claim count_positions(@family.kind, @width, @height) <= max_positions
+pub type Game { pub readonly board: Board, pub readonly family: Family }
+  claim 1 <= @board.cell_count() <= 32 and @board.positions() <= max_positions
+  claim is_board_for(@board, @family)
 
 pub fn Game.new(kind: Kind, width: Side, height: Side, run: Side) -> Game {
   claim if succeeds {
-    (result.family.kind, result.width, result.height, result.family.run)
-      == (kind, width, height, run)
+    family = result.family
+    (family.kind, family.width, family.height, family.run) == (kind, width, height, run)
   }
 
   // A game is only refused for the reason that's given.
@@ -46,17 +44,15 @@ pub fn Game.new(kind: Kind, width: Side, height: Side, run: Side) -> Game {
   if run > max(width, height) { fail GameError.run_too_long }
   if kind == :hex and (width != run or height != run) { fail GameError.uneven_hex }
   if width * height > 32 { fail GameError.too_large }
-  if count_positions(kind, width, height) > max_positions { fail GameError.too_large }
+  board = Board.new(width, height, drops: kind == :drop)
+  if board.has_more_positions_than(max_positions) { fail GameError.too_large }
 
-  Game { width, height, family: Family.new(kind, width, height, run) }
+  Game { board, family: Family.new(kind, width, height, run) }
 }
 
 // Either player may win any number of auctions, so this counts every way to fill the board.
-fn count_positions(kind: Kind, width: Side, height: Side) -> Int {
-  require width * height <= 32
-  claim never panics
-
-  if kind == :drop { ((2 << height) - 1).pow(width) } else { Int(3).pow(width * height) }
+spec fn count_positions(kind: Kind, width: Side, height: Side) -> Int {
+  if kind == :drop { ((2 << height) - 1).power(width) } else { Int(3).power(width * height) }
 }
 
 pub inline fn stone_at(cell: Cell) -> Stones { u64(1) << cell }
@@ -80,36 +76,25 @@ pub fn Position.with_stone(self, player: Player, cell: Cell) -> Position {
   }
 }
 
-pub fn Game.cell_count(self) -> Int { @width * @height }
+pub fn Game.cell_count(self) -> Int { @board.cell_count() }
 
-pub fn Game.cell_at(self, column: Int, row: Int) -> Cell { column * @height + row }
-
-// A stack is a series of cells that fill in order. It's a column if stones drop, and otherwise one
-// cell, so that all the games share their moves and their ranking.
-pub fn Game.stack_height(self) -> Side {
-  if @family.kind == :drop { @height } else { 1 }
+// Returns none for a hole, or a place that's off the board.
+pub fn Game.cell_at(self, column: Int, row: Int) -> Cell? {
+  cell = try @board.cell_at(Place { column, row })
+  cell
 }
-
-pub fn Game.stack_count(self) -> Int {
-  claim result >= 1 and result * @stack_height() == @cell_count()
-
-  @cell_count() / @stack_height()
-}
-
-// The number of ways to fill one stack, in part or in whole.
-pub fn Game.stack_states(self) -> Int { (2 << @stack_height()) - 1 }
 
 pub fn Game.position_count(self) -> Int {
   claim never panics
   claim terminates
-  claim result == @stack_states().power(@stack_count()) and result <= 1 << 32
+  claim result == @board.positions() and result <= 1 << 32
 
-  count_positions(@family.kind, @width, @height)
+  @board.count_fillings(0, @board.stack_count()) else panic("the game is too large")
 }
 
 // Whether a stone on this cell would be at the bottom of its stack, or on top of another.
 fn Game.is_supported(self, position: Position, cell: Cell) -> Bool {
-  cell % @stack_height() == 0 or position.owner(cell - 1) is not none
+  @board.is_bottom(cell) or position.owner(cell - 1) is not none
 }
 
 // The cells where the next stone may go, if the game isn't over.
@@ -118,11 +103,15 @@ pub fn Game.moves(self, position: Position) -> List<Cell> {
   claim every cell: Cell { result.has(cell) == @is_move(position, cell) }
   claim result.is_empty() == @is_full(position)
 
-  // Any empty cell will do, except that a stone that drops needs the floor or a stone under it.
-  claim every cell: Cell {
-    floats = @family.kind == :drop and cell % @height > 0 and not position.is_taken(cell - 1)
-    result.has(cell) == (cell < @width * @height and not position.is_taken(cell) and not floats)
+  // Any empty cell will do, except that a stone that drops needs a stone on the next cell down its
+  // column, if there is one.
+  claim every cell, place in @board.places {
+    has_cell_below = cell > 0 and @board.places[cell - 1].column == place.column
+    floats = @board.drops and has_cell_below and not position.is_taken(cell - 1)
+    result.has(cell) == (not position.is_taken(cell) and not floats)
   }
+
+  claim every cell in result { cell < @board.places.size }
 
   var moves = List<Cell>()
   for cell in 0..@cell_count() {

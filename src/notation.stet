@@ -1,7 +1,8 @@
 // Reads and writes games, boards, cells and bids.
 import ./auction { Bid, Chips, Purses }
+import ./board { Place, Side }
 import ./family { Kind }
-import ./game { Cell, Game, Position, Side }
+import ./game { Cell, Game, Position }
 import ./player { Player }
 
 pub table NotationError | message: Str {
@@ -37,7 +38,7 @@ fn parse_length(text: Str) -> Side {
 }
 
 pub fn game_title(game: Game) -> Text {
-  board = "{game.width} by {game.height}"
+  board = "{game.board.width} by {game.board.height}"
   match game.family.kind {
     :row => "{game.family.run} in a row, on a {board} board"
     :drop => "{game.family.run} in a row, on a {board} board where stones drop"
@@ -45,13 +46,14 @@ pub fn game_title(game: Game) -> Text {
   }
 }
 
-// The position has what this line of a board shows, in the first `columns` cells of a row.
-spec fn shows_row(game: Game, position: Position, row: Int, line: Str, columns: Int) -> Bool {
-  columns <= line.size and every column in 0..columns {
-    cell = column * game.height + row
-    has_bit(position.x, cell) == (line[column] is 'x' | 'X')
-      and has_bit(position.o, cell) == (line[column] is 'o' | 'O')
-  }
+// The position has on this cell what the typed lines show at its place.
+spec fn shows_cell(game: Game, position: Position, lines: [Str], cell: Int) -> Bool {
+  require 0 <= cell < game.cell_count() and lines.size == game.board.height
+
+  place = game.board.places[cell]
+  symbol = lines[game.board.height - 1 - place.row].get(place.column) else return false
+  has_bit(position.x, cell) == (symbol is 'x' | 'X')
+    and has_bit(position.o, cell) == (symbol is 'o' | 'O')
 }
 
 // Reads rows from the top down, as in x../.o./...
@@ -59,26 +61,22 @@ pub fn parse_position(game: Game, text: Str) -> Position {
   claim if succeeds { game.is_valid(result) }
   claim if succeeds {
     typed = text.split('/').list()
-    typed.size == game.height and every level in 0..game.height {
-      shows_row(game, result, level, typed[game.height - 1 - level], game.width)
-    }
+    typed.size == game.board.height
+      and every cell in 0..game.cell_count() { shows_cell(game, result, typed, cell) }
   }
 
   lines = text.split('/').list()
-  if lines.size != game.height { fail NotationError.wrong_shape }
+  if lines.size != game.board.height { fail NotationError.wrong_shape }
 
   var position = Position {}
   for row, line in lines.reversed() {
-    if line.char_count() != game.width { fail NotationError.wrong_shape }
+    if line.char_count() != game.board.width { fail NotationError.wrong_shape }
     for column, symbol in line.bytes {
-      invariant every below in 0..row {
-        shows_row(game, position, below, lines[game.height - 1 - below], game.width)
-      }
-
-      invariant shows_row(game, position, row, line, min(column, game.width))
-      invariant every at in 0..64 {
-        if position.is_taken(at) {
-          at % game.height < row or (at % game.height == row and at / game.height < column)
+      invariant every cell, place in game.board.places {
+        if place.row < row or (place.row == row and place.column < column) {
+          shows_cell(game, position, lines, cell)
+        } else {
+          not position.is_taken(cell)
         }
       }
 
@@ -89,7 +87,7 @@ pub fn parse_position(game: Game, text: Str) -> Position {
         else => fail NotationError.unknown_symbol
       }
 
-      cell = game.cell_at(column, row)
+      cell = game.cell_at(column, row) else fail NotationError.wrong_shape
       if not game.moves(position).has(cell) { fail NotationError.floating_stone }
       position = position.with_stone(player, cell)
     }
@@ -106,24 +104,28 @@ pub fn parse_position(game: Game, text: Str) -> Position {
 pub fn board_text(game: Game, position: Position) -> Text {
   slant = if game.family.kind == :hex { " " } else { "" }
   var text = ""
-  for row in reverse 0..game.height {
-    text.add("{slant.repeat(game.height - 1 - row)}  {row + 1} ")
-    for column in 0..game.width {
-      text.add(" {position.owner(game.cell_at(column, row))?.letter else "."}")
-    }
+  for row in reverse 0..game.board.height {
+    text.add("{slant.repeat(game.board.height - 1 - row)}  {row + 1} ")
+    for column in 0..game.board.width { text.add(" {place_symbol(game, position, column, row)}") }
 
     text.add("\n")
   }
 
-  text.add("{slant.repeat(game.height)}    ")
-  for column in 0..game.width { text.add(" {column_letter(column)}") }
+  text.add("{slant.repeat(game.board.height)}    ")
+  for column in 0..game.board.width { text.add(" {column_letter(column)}") }
   text
+}
+
+fn place_symbol(game: Game, position: Position, column: Int, row: Int) -> Str {
+  cell = game.cell_at(column, row) else return "_"
+  position.owner(cell)?.letter else "."
 }
 
 fn column_letter(column: Int) -> Char { Char('a' + u8(column)) }
 
 pub fn cell_name(game: Game, cell: Cell) -> Text {
-  "{column_letter(cell / game.height)}{cell % game.height + 1}"
+  Place { column, row } = game.board.places[cell]
+  "{column_letter(column)}{row + 1}"
 }
 
 // Returns the legal move that has this name, if there is one.

@@ -21,7 +21,7 @@ test "every name gives the game that it says, unless that can't be won or is too
     expect parse_game(name) fails game.GameError.too_large
   } else {
     rules = parse_game(name)
-    expect (rules.family.kind, rules.width, rules.height, rules.family.run)
+    expect (rules.family.kind, rules.board.width, rules.board.height, rules.family.run)
       == (kind, width, height, run)
   }
 }

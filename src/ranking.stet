@@ -4,8 +4,9 @@
 // make a block, and a move in the outer region takes a whole block to another, item for item.
 part proofs/codes, proofs/ranking
 
+import ./board { Board, Side }
 import ./counting_sort { Order }
-import ./game { Cell, Game, Position, Side, same_cells_same_stones }
+import ./game { Cell, Game, Position, same_cells_same_stones }
 import ./player { Player }
 
 // Enough that a block's setup is cheap, and few enough that most moves are between blocks.
@@ -20,10 +21,10 @@ pub fn Ranking.new(game: Game) -> Ranking {
   claim never panics
   claim result.inner.game == game
 
+  stacks = game.board.stack_count()
   var cut = 1
-  while cut < game.stack_count() and count_fillings(game, cut) < min_block_size { cut += 1 }
-  proof power_of_sum(game.stack_states(), game.stack_count() - cut, cut)
-  Ranking { inner: Region.new(game, 0, cut), outer: Region.new(game, cut, game.stack_count()) }
+  while cut < stacks and count_fillings(game, 0, cut) < min_block_size { cut += 1 }
+  Ranking { inner: Region.new(game, 0, cut), outer: Region.new(game, cut, stacks) }
 }
 
 pub fn Ranking.rank(self, position: Position) -> Int {
@@ -48,58 +49,47 @@ pub fn Ranking.rank(self, position: Position) -> Int {
 //
 // A filling's code has a digit for each stack. An empty stack is 0, and a stone on top of the digit
 // d makes it 2d + 1 for X or 2d + 2 for O.
-pub type Region {
-  pub readonly game: Game,
-  first_stack: Size,
-  end_stack: Size,
-  stack_height: Side,
-  radix: u32,
-  codes: Order,
-}
-  claim @first_stack <= @end_stack and @end_stack * @stack_height <= @game.cell_count()
-  claim @stack_height == @game.stack_height()
-  claim @radix == (2 << @stack_height) - 1 and 3 <= @radix <= 1023
-  claim @codes.keys.size == Int(@radix).power(@end_stack - @first_stack)
+pub type Region { pub readonly game: Game, first_stack: Size, end_stack: Size, codes: Order }
+  claim @first_stack <= @end_stack <= @game.board.stack_count()
+  claim @codes.keys.size == @game.board.fillings(@first_stack, @end_stack)
     and @codes.keys.size <= 1 << 32
-  claim every code, stones in @codes.keys { stones == stones_of(code, @radix) }
-  claim @codes.layer_starts.size == (@end_stack - @first_stack) * @stack_height + 2
+  claim every code, stones in @codes.keys {
+    stones == stones_of(@game.board, code, @first_stack, @end_stack)
+  }
+  claim @codes.layer_starts.size
+    == @game.board.stack_start(@end_stack) - @game.board.stack_start(@first_stack) + 2
 
 fn Region.new(game: Game, first_stack: Int, end_stack: Int) -> Region {
-  require 0 <= first_stack <= end_stack <= game.stack_count()
+  require 0 <= first_stack <= end_stack <= game.board.stack_count()
   claim never panics
   claim result.game == game
   claim result.first_stack == first_stack and result.end_stack == end_stack
 
-  (radix, stack_height) = (u32(game.stack_states()), game.stack_height())
-  stacks = end_stack - first_stack
-  prove stacks * stack_height <= 32
-
-  var stone_counts = List.filled(count_fillings(game, stacks), u8(0))
-  for code in 1..stone_counts.size {
-    invariant every done in 0..code {
-      stone_counts[done] == stones_of(done, radix) and stone_counts[done] <= stacks * stack_height
+  board = game.board
+  var stone_counts: List<u8> = [0]
+  for stack in reverse first_stack..end_stack {
+    invariant stone_counts.size == board.fillings(stack, end_stack)
+    invariant every code, stones in stone_counts {
+      stones == stones_of(board, code, stack, end_stack)
+        and stones <= board.stack_start(end_stack) - board.stack_start(stack)
     }
 
-    proof stones_fit_their_stacks(code, radix, stacks, stack_height)
-    stone_counts[code] = stone_counts[code / radix] + u8(stones_in(u32(code % radix)))
+    radix = board.stack_states(stack)
+    stone_counts = List.filled_by(count_fillings(game, stack, end_stack), code => {
+      stone_counts[code / radix] + u8(stones_in(u32(code % radix)))
+    })
   }
 
-  codes = Order.new(stone_counts, layer_count: stacks * stack_height + 1)
-  Region { game, first_stack, end_stack, stack_height, radix, codes }
+  cells = board.stack_start(end_stack) - board.stack_start(first_stack)
+  Region { game, first_stack, end_stack, codes: Order.new(stone_counts, layer_count: cells + 1) }
 }
 
-fn count_fillings(game: Game, stacks: Int) -> Int {
-  require 0 <= stacks <= game.stack_count()
+fn count_fillings(game: Game, first_stack: Int, end_stack: Int) -> Int {
+  require 0 <= first_stack <= end_stack <= game.board.stack_count()
   claim never panics
-  claim result == game.stack_states().power(stacks) and result <= 1 << 32
+  claim result == game.board.fillings(first_stack, end_stack) and result <= 1 << 32
 
-  radix = game.stack_states()
-  prove 1 <= radix.power(stacks) <= 1 << 32 by {
-    power_grows_with_exponent(radix, stacks, game.stack_count())
-    prove radix.power(stacks) <= game.position_count()
-  }
-
-  radix.pow(stacks)
+  game.board.count_fillings(first_stack, end_stack) else panic("the game is too large")
 }
 
 inline fn stones_in(digit: u32) -> Int {
@@ -124,18 +114,18 @@ fn Region.rank(self, position: Position) -> Int {
   claim never panics
   claim 0 <= result < @size()
   claim if @game.is_valid(position) {
-    @encodes(position, @codes.item_by_rank[result], from: @first_cell())
+    @encodes(position, @codes.item_by_rank[result], from: @first_stack)
   }
 
+  board = @game.board
   var code = 0
   for stack in reverse @first_stack..@end_stack {
-    invariant 0 <= code < Int(@radix).power(@end_stack - stack)
-    invariant if @game.is_valid(position) { @encodes(position, code, from: stack * @stack_height) }
+    invariant 0 <= code < board.fillings(stack, @end_stack)
+    invariant if @game.is_valid(position) { @encodes(position, code, from: stack) }
 
-    proof stack_is_on_the_board(self, stack)
-    digit = stack_digit(position, stack * @stack_height, @stack_height)
+    digit = stack_digit(position, board.stack_start(stack), board.stack_height(stack))
     proof a_digit_extends_a_code(self, position, stack, code, digit)
-    code = code * @radix + digit
+    code = code * board.stack_states(stack) + digit
   }
 
   @codes.rank_by_item[code]
@@ -166,21 +156,24 @@ pub fn Region.position(self, rank: Int) -> Position {
   claim never panics
   claim every cell in 0..64 { shows(result, cell, @owner(rank, cell)) }
 
+  board = @game.board
   var position = Position {}, rest = @codes.item_by_rank[rank]
   for stack in @first_stack..@end_stack {
-    spec done = stack * @stack_height
+    spec done = board.stack_start(stack)
 
     invariant every cell in 0..64 {
       shows(position, cell, if cell < done { @owner(rank, cell) } else { none })
     }
 
-    invariant every cell in done..@end_cell() { @owner(rank, cell) == @owner_in(rest, cell - done) }
+    invariant every cell in done..@end_cell() {
+      @owner(rank, cell) == owner_in(board, rest, stack, cell)
+    }
 
-    proof stack_is_on_the_board(self, stack)
-    proof height_is_a_logarithm(rest % @radix, @stack_height)
+    radix = u32(board.stack_states(stack))
+    proof height_is_a_logarithm(rest % radix, board.stack_height(stack))
 
-    position = with_stack(position, stack * @stack_height, rest % @radix)
-    rest /= @radix
+    position = with_stack(position, board.stack_start(stack), rest % radix)
+    rest /= radix
   }
 
   position
@@ -221,27 +214,28 @@ pub fn Region.moves(self, rank: Int) -> List<Move> {
   claim never panics
   claim @has_moves(result, rank, rank + 1)
 
+  board = @game.board
   (code, ranks) = (@codes.item_by_rank[rank], @codes.rank_by_item[..])
   var moves = List<Move>(), rest = code, place = 1
   moves.reserve(@end_stack - @first_stack)
   for stack in @first_stack..@end_stack {
-    invariant place == Int(@radix).power(stack - @first_stack)
+    invariant place == board.fillings(@first_stack, stack)
     invariant every later in stack..@end_stack {
-      @digit(code, later - @first_stack) == @digit(rest, later - stack)
+      digit_of(board, code, @first_stack, later) == digit_of(board, rest, stack, later)
     }
 
     invariant every move in moves { move.before == rank and @allows(move) }
     invariant every cell: Cell {
-      if cell < stack * @stack_height and @is_move(rank, cell) {
+      if cell < board.stack_start(stack) and @is_move(rank, cell) {
         any move in moves { move.cell == cell }
       }
     }
 
     proof a_stack_has_one_move(self, rank, stack)
-    proof power_grows_with_exponent(@radix, stack - @first_stack, @end_stack - @first_stack)
-    digit = rest % @radix
-    prove digit == @digit(code, stack - @first_stack)
-    if stones_in(digit) < @stack_height {
+    radix = u32(board.stack_states(stack))
+    digit = rest % radix
+    prove digit == digit_of(board, code, @first_stack, stack)
+    if stones_in(digit) < board.stack_height(stack) {
       proof a_code_follows_a_move(self, rank, stack, :x)
       proof a_code_follows_a_move(self, rank, stack, :o)
       after_x = code + (digit + 1) * place
@@ -253,8 +247,8 @@ pub fn Region.moves(self, rank: Int) -> List<Move> {
       })
     }
 
-    rest /= @radix
-    place *= @radix
+    rest /= radix
+    place *= radix
   }
 
   moves

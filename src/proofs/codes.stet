@@ -15,37 +15,46 @@ proof fn height_is_a_logarithm(digit: Int, height: Int) {
   if digit > 0 and height > 0 { height_is_a_logarithm((digit - 1) / 2, height - 1) }
 }
 
-spec fn stones_of(code: Int, radix: Int) -> Int {
-  require radix >= 2
-  decreases code
+// Here and below, the code's lowest digit is for the stack `first`.
+spec fn stones_of(board: Board, code: Int, first: Int, end: Int) -> Int {
+  require 0 <= first <= end <= board.stack_count()
+  decreases end - first
   claim result >= 0
 
-  if code <= 0 { 0 } else { stones_of(code / radix, radix) + height_of(code % radix) }
+  if first == end { return 0 }
+  radix = board.stack_states(first)
+  stones_of(board, code / radix, first + 1, end) + height_of(code % radix)
 }
 
-spec fn digit_of(code: Int, radix: Int, place: Int) -> Int {
-  require radix >= 2, code >= 0
-  decreases place
-  claim 0 <= result < radix
+spec fn digit_of(board: Board, code: Int, first: Int, stack: Int) -> Int {
+  require 0 <= first <= stack < board.stack_count(), code >= 0
+  decreases stack - first
+  claim 0 <= result < board.stack_states(stack)
 
-  if place <= 0 { code % radix } else { digit_of(code / radix, radix, place - 1) }
+  radix = board.stack_states(first)
+  if first == stack { code % radix } else { digit_of(board, code / radix, first + 1, stack) }
 }
 
-proof fn stones_fit_their_stacks(code: Int, radix: Int, stacks: Int, height: Int) {
-  require 1 <= height <= 9, radix == (2 << height) - 1, radix >= 3
-  require stacks >= 0, 0 <= code < radix.power(stacks)
-  decreases stacks
-  claim stones_of(code, radix) <= stacks * height
-  claim if every place in 0..stacks { height_of(digit_of(code, radix, place)) >= height } {
-    stones_of(code, radix) == stacks * height
+proof fn stones_fit_their_stacks(board: Board, code: Int, first: Int, end: Int) {
+  spec cells = board.stack_start(end) - board.stack_start(first)
+
+  require 0 <= first <= end <= board.stack_count(), code >= 0
+  decreases end - first
+
+  claim stones_of(board, code, first, end) <= cells
+  claim if every stack in first..end {
+    height_of(digit_of(board, code, first, stack)) >= board.stack_height(stack)
+  } {
+    stones_of(board, code, first, end) == cells
   }
 
-  if stacks == 0 { return }
-  height_is_a_logarithm(code % radix, height)
-  stones_fit_their_stacks(code / radix, radix, stacks - 1, height)
-  prove digit_of(code, radix, 0) == code % radix
-  prove every place in 0..stacks - 1 {
-    digit_of(code / radix, radix, place) == digit_of(code, radix, place + 1)
+  if first == end { return }
+  radix = board.stack_states(first)
+  height_is_a_logarithm(code % radix, board.stack_height(first))
+  stones_fit_their_stacks(board, code / radix, first + 1, end)
+  prove digit_of(board, code, first, first) == code % radix
+  prove every stack in first + 1..end {
+    digit_of(board, code / radix, first + 1, stack) == digit_of(board, code, first, stack)
   }
 }
 
@@ -57,24 +66,27 @@ spec fn stone_at(digit: Int, level: Int) -> Player? {
   if digit % 2 == 1 { :x } else { :o }
 }
 
-// Whose stone is this many cells after the code's first.
-spec fn Region.owner_in(self, code: Int, offset: Int) -> Player? {
-  decreases offset
+// Whose stone the code has on this cell.
+spec fn owner_in(board: Board, code: Int, first: Int, cell: Int) -> Player? {
+  decreases board.stack_count() - first
 
-  if offset < @stack_height { return stone_at(code % @radix, offset) }
-  @owner_in(code / @radix, offset - @stack_height)
+  if not (0 <= first < board.stack_count()) { return none }
+  radix = board.stack_states(first)
+  if cell >= board.stack_start(first + 1) { return owner_in(board, code / radix, first + 1, cell) }
+  stone_at(code % radix, cell - board.stack_start(first))
 }
 
-pub spec fn Region.first_cell(self) -> Int { @first_stack * @stack_height }
+pub spec fn Region.first_cell(self) -> Int { @game.board.stack_start(@first_stack) }
 
-pub spec fn Region.end_cell(self) -> Int { @end_stack * @stack_height }
+pub spec fn Region.end_cell(self) -> Int { @game.board.stack_start(@end_stack) }
 
 pub spec fn Region.has_cell(self, cell: Int) -> Bool { @first_cell() <= cell < @end_cell() }
 
 spec fn Region.owner(self, rank: Int, cell: Int) -> Player? {
   require 0 <= rank < @size()
 
-  if @has_cell(cell) { @owner_in(@codes.item_by_rank[rank], cell - @first_cell()) } else { none }
+  if not @has_cell(cell) { return none }
+  owner_in(@game.board, @codes.item_by_rank[rank], @first_stack, cell)
 }
 
 spec fn shows(position: Position, cell: Int, owner: Player?) -> Bool {
@@ -85,9 +97,13 @@ spec fn agree(a: Position, b: Position, cell: Int) -> Bool {
   has_bit(a.x, cell) == has_bit(b.x, cell) and has_bit(a.o, cell) == has_bit(b.o, cell)
 }
 
-// The code gives the position's stones, from this cell to the end of the region.
+// The code gives the position's stones, from this stack to the end of the region.
 spec fn Region.encodes(self, position: Position, code: Int, from: Int) -> Bool {
-  every cell in from..@end_cell() { shows(position, cell, @owner_in(code, cell - from)) }
+  require 0 <= from <= @end_stack
+
+  every cell in @game.board.stack_start(from)..@end_cell() {
+    shows(position, cell, owner_in(@game.board, code, from, cell))
+  }
 }
 
 spec fn is_a_stack(position: Position, bottom: Int, height: Int) -> Bool {
@@ -99,15 +115,6 @@ spec fn is_a_stack(position: Position, bottom: Int, height: Int) -> Bool {
   }
 }
 
-proof fn stack_is_on_the_board(region: Region, stack: Int) {
-  require region.first_stack <= stack < region.end_stack
-
-  spec height = region.stack_height
-  spec bottom = stack * height
-  claim 0 <= region.first_cell() <= bottom and bottom + height <= region.end_cell() <= 32
-  claim every cell in bottom..bottom + height { cell % height == cell - bottom }
-}
-
 proof fn a_digit_extends_a_code(
   region: Region,
   position: Position,
@@ -115,25 +122,24 @@ proof fn a_digit_extends_a_code(
   code: Int,
   digit: Int,
 ) {
-  spec radix = Int(region.radix)
-  spec height = region.stack_height
-  spec bottom = stack * height
+  spec board = region.game.board
+  spec radix = board.stack_states(stack)
+  spec height = board.stack_height(stack)
+  spec bottom = board.stack_start(stack)
 
   require region.first_stack <= stack < region.end_stack
-  require 0 <= code < radix.power(region.end_stack - stack - 1), 0 <= digit < radix
+  require 0 <= code < board.fillings(stack + 1, region.end_stack), 0 <= digit < radix
 
   claim 0 <= code * radix
-    and code * radix + digit < radix.power(region.end_stack - stack) <= 1 << 32
+    and code * radix + digit < board.fillings(stack, region.end_stack) <= 1 << 32
   claim every cell in bottom..region.end_cell() {
-    region.owner_in(code * radix + digit, cell - bottom)
+    owner_in(board, code * radix + digit, stack, cell)
       == if cell < bottom + height {
         stone_at(digit, cell - bottom)
       } else {
-        region.owner_in(code, cell - bottom - height)
+        owner_in(board, code, stack + 1, cell)
       }
   }
 
   claim if region.game.is_valid(position) { is_a_stack(position, bottom, height) }
-
-  power_grows_with_exponent(radix, region.end_stack - stack, region.end_stack - region.first_stack)
 }

@@ -1,6 +1,12 @@
 // Describes positions and moves a cell at a time, so that other proofs needn't look at bitboards.
 part of game
 
+spec fn is_board_for(board: Board, family: Family) -> Bool {
+  board.is_rectangle()
+    and (board.width, board.height) == (family.width, family.height)
+    and board.drops == (family.kind == :drop)
+}
+
 pub spec fn Position.is_taken(self, cell: Int) -> Bool { has_bit(@x, cell) or has_bit(@o, cell) }
 
 // Each stone is on the board, has one owner and isn't floating.
@@ -13,7 +19,7 @@ pub spec fn Game.is_valid(self, position: Position) -> Bool {
 }
 
 pub spec fn Game.can_hold(self, position: Position, cell: Int) -> Bool {
-  0 <= cell < @cell_count() and (cell % @stack_height() == 0 or position.is_taken(cell - 1))
+  0 <= cell < @cell_count() and (@board.is_bottom(cell) or position.is_taken(cell - 1))
 }
 
 pub spec fn Game.is_move(self, position: Position, cell: Int) -> Bool {

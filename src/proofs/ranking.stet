@@ -54,116 +54,118 @@ pub spec fn Ranking.position(self, block: Int, offset: Int) -> Position {
   Position { x: outer.x | inner.x, o: outer.o | inner.o }
 }
 
-spec fn Region.digit(self, code: Int, place: Int) -> Int {
-  require code >= 0
+spec fn code_after(board: Board, code: Int, first: Int, stack: Int, player: Player) -> Int {
+  require 0 <= first <= stack < board.stack_count(), code >= 0
 
-  digit_of(code, @radix, place)
-}
-
-spec fn Region.code_after(self, code: Int, place: Int, player: Player) -> Int {
-  require code >= 0
-
-  code + (@digit(code, place) + 1 + Int(player)) * Int(@radix).power(place)
-}
-
-// A stack's stones are at its bottom.
-proof fn a_stack_fills_upward(region: Region, code: Int, place: Int, offset: Int) {
-  spec bottom = place * region.stack_height
-
-  require code >= 0, place >= 0, bottom <= offset < bottom + region.stack_height
-  decreases place
-
-  claim (region.owner_in(code, offset) is not none)
-    == (offset < bottom + height_of(region.digit(code, place)))
-
-  if place > 0 {
-    a_stack_fills_upward(region, code / region.radix, place - 1, offset - region.stack_height)
-  }
-}
-
-proof fn a_move_changes_one_digit(region: Region, code: Int, place: Int, player: Player) {
-  spec radix = Int(region.radix)
-  spec next = region.code_after(code, place, player)
-
-  require code >= 0, place >= 0, height_of(region.digit(code, place)) < region.stack_height
-
-  claim next > code
-  claim if place == 0 {
-    next / radix == code / radix and next % radix == 2 * (code % radix) + 1 + Int(player)
-  } else {
-    next / radix == region.code_after(code / radix, place - 1, player)
-      and next % radix == code % radix
-  }
-
-  height_is_a_logarithm(region.digit(code, place), region.stack_height - 1)
-}
-
-proof fn a_move_adds_one_stone(region: Region, code: Int, place: Int, stacks: Int, player: Player) {
-  spec radix = Int(region.radix)
-  spec next = region.code_after(code, place, player)
-  spec level = height_of(region.digit(code, place))
-
-  require 0 <= code < radix.power(stacks), 0 <= place < stacks, level < region.stack_height
-  decreases place
-
-  claim code < next < radix.power(stacks)
-  claim stones_of(next, radix) == stones_of(code, radix) + 1
-  claim every offset in 0..32 {
-    region.owner_in(next, offset)
-      == if offset == place * region.stack_height + level {
-        some(player)
-      } else {
-        region.owner_in(code, offset)
-      }
-  }
-
-  a_move_changes_one_digit(region, code, place, player)
-  if place > 0 {
-    a_move_adds_one_stone(region, code / radix, place - 1, stacks - 1, player)
-  }
+  code + (digit_of(board, code, first, stack) + 1 + Int(player)) * board.fillings(first, stack)
 }
 
 // The cell just above a stack's stones.
-spec fn Region.top(self, rank: Int, stack: Int) -> Int {
-  require 0 <= rank < @size()
+spec fn top_of(board: Board, code: Int, first: Int, stack: Int) -> Int {
+  require 0 <= first <= stack < board.stack_count(), code >= 0
 
-  stack * @stack_height + height_of(@digit(@codes.item_by_rank[rank], stack - @first_stack))
+  board.stack_start(stack) + height_of(digit_of(board, code, first, stack))
+}
+
+// A stack's stones are at its bottom.
+proof fn a_stack_fills_upward(board: Board, code: Int, first: Int, stack: Int, cell: Int) {
+  require 0 <= first <= stack < board.stack_count(), code >= 0
+  require board.stack_start(stack) <= cell < board.stack_start(stack + 1)
+  decreases stack - first
+  claim (owner_in(board, code, first, cell) is not none)
+    == (cell < top_of(board, code, first, stack))
+
+  if first < stack {
+    a_stack_fills_upward(board, code / board.stack_states(first), first + 1, stack, cell)
+  }
+}
+
+proof fn a_move_changes_one_digit(board: Board, code: Int, first: Int, stack: Int, player: Player) {
+  spec radix = board.stack_states(first)
+  spec next = code_after(board, code, first, stack, player)
+
+  require 0 <= first <= stack < board.stack_count(), code >= 0
+  require top_of(board, code, first, stack) < board.stack_start(stack + 1)
+
+  claim next > code
+  claim if first == stack {
+    next / radix == code / radix and next % radix == 2 * (code % radix) + 1 + Int(player)
+  } else {
+    next / radix == code_after(board, code / radix, first + 1, stack, player)
+      and next % radix == code % radix
+  }
+
+  height_is_a_logarithm(digit_of(board, code, first, stack), board.stack_height(stack) - 1)
+}
+
+proof fn a_move_adds_one_stone(
+  board: Board,
+  code: Int,
+  first: Int,
+  stack: Int,
+  end: Int,
+  player: Player,
+) {
+  spec next = code_after(board, code, first, stack, player)
+  spec top = top_of(board, code, first, stack)
+
+  require 0 <= first <= stack < end <= board.stack_count(), 0 <= code < board.fillings(first, end)
+  require top < board.stack_start(stack + 1)
+  decreases stack - first
+
+  claim code < next < board.fillings(first, end)
+  claim stones_of(board, next, first, end) == stones_of(board, code, first, end) + 1
+  claim every cell in 0..32 {
+    owner_in(board, next, first, cell)
+      == if cell == top { some(player) } else { owner_in(board, code, first, cell) }
+  }
+
+  a_move_changes_one_digit(board, code, first, stack, player)
+  if first < stack {
+    a_move_adds_one_stone(board, code / board.stack_states(first), first + 1, stack, end, player)
+  }
+}
+
+spec fn Region.top(self, rank: Int, stack: Int) -> Int {
+  require 0 <= rank < @size(), @first_stack <= stack < @end_stack
+
+  top_of(@game.board, @codes.item_by_rank[rank], @first_stack, stack)
 }
 
 proof fn a_stack_has_one_move(region: Region, rank: Int, stack: Int) {
-  spec bottom = stack * region.stack_height
+  spec board = region.game.board
 
   require 0 <= rank < region.size(), region.first_stack <= stack < region.end_stack
 
-  claim every cell in bottom..bottom + region.stack_height {
+  claim every cell in board.stack_start(stack)..board.stack_start(stack + 1) {
     region.is_move(rank, cell) == (cell == region.top(rank, stack))
   }
 
   code = region.codes.item_by_rank[rank]
-  prove every cell in bottom..bottom + region.stack_height {
+  prove every cell in board.stack_start(stack)..board.stack_start(stack + 1) {
     region.position(rank).is_taken(cell) == (cell < region.top(rank, stack))
   } by {
-    a_stack_fills_upward(region, code, stack - region.first_stack, cell - region.first_cell())
+    a_stack_fills_upward(board, code, region.first_stack, stack, cell)
   }
 }
 
 proof fn a_code_follows_a_move(region: Region, rank: Int, stack: Int, player: Player) {
+  spec board = region.game.board
   spec cell = region.top(rank, stack)
   spec code = region.codes.item_by_rank[rank]
-  spec next = region.code_after(code, stack - region.first_stack, player)
+  spec next = code_after(board, code, region.first_stack, stack, player)
   spec after = region.codes.rank_by_item[next]
 
   require 0 <= rank < region.size(), region.first_stack <= stack < region.end_stack
-  require cell < (stack + 1) * region.stack_height
+  require cell < board.stack_start(stack + 1)
 
   claim 0 <= next < region.size()
     and 0 <= cell < 32
     and region.position(after) == region.position(rank).with_stone(player, cell)
     and region.layer_of(after) == region.layer_of(rank) + 1
 
-  stacks = region.end_stack - region.first_stack
-  a_move_adds_one_stone(region, code, stack - region.first_stack, stacks, player)
-  a_stack_fills_upward(region, code, stack - region.first_stack, cell - region.first_cell())
+  a_move_adds_one_stone(board, code, region.first_stack, stack, region.end_stack, player)
+  a_stack_fills_upward(board, code, region.first_stack, stack, cell)
   a_position_follows_its_owners(region, rank, after, player, cell)
 }
 
@@ -200,15 +202,15 @@ pub proof fn only_the_last_layer_is_full(region: Region, rank: Int) {
     return
   }
 
-  (code, stacks) = (region.codes.item_by_rank[rank], region.end_stack - region.first_stack)
-  prove every place in 0..stacks {
-    height_of(region.digit(code, place)) >= region.stack_height
+  (board, code) = (region.game.board, region.codes.item_by_rank[rank])
+  prove every stack in region.first_stack..region.end_stack {
+    height_of(digit_of(board, code, region.first_stack, stack)) >= board.stack_height(stack)
   } by {
-    a_stack_has_one_move(region, rank, region.first_stack + place)
-    prove not region.is_move(rank, region.top(rank, region.first_stack + place))
+    a_stack_has_one_move(region, rank, stack)
+    prove not region.is_move(rank, region.top(rank, stack))
   }
 
-  stones_fit_their_stacks(code, region.radix, stacks, region.stack_height)
+  stones_fit_their_stacks(board, code, region.first_stack, region.end_stack)
 }
 
 pub proof fn each_move_is_in_one_region(ranking: Ranking, block: Int, offset: Int) {
@@ -218,7 +220,6 @@ pub proof fn each_move_is_in_one_region(ranking: Ranking, block: Int, offset: In
       == (ranking.outer.is_move(block, cell) or ranking.inner.is_move(offset, cell))
   }
 
-  prove ranking.outer.first_cell() % ranking.outer.stack_height == 0
   prove every cell in 0..64 {
     ranking.position(block, offset).is_taken(cell)
       == if cell < ranking.outer.first_cell() {
