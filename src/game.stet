@@ -3,6 +3,7 @@
 part proofs/game
 
 import ./board { Board, Place, Side }
+import ./custom { Custom }
 import ./family { Family, Kind, transposing_undoes_itself }
 import ./player { Player }
 
@@ -14,6 +15,9 @@ pub type Stones = u64
 
 const max_positions = 1 << 32
 
+// A game from a file may need a table for each player.
+pub const max_custom_positions = 1 << 31
+
 pub data Position { x: Stones = 0, o: Stones = 0 }
 
 pub type Outcome = won_by(Player) | drawn
@@ -24,14 +28,17 @@ pub table GameError | message: Str {
   too_large         | "the game has more than 2^32 positions, which is too many to solve"
 }
 
-pub type Game { pub readonly board: Board, pub readonly family: Family }
+pub type Rules = built_in(Family) | custom(Custom)
+
+pub type Game { pub readonly board: Board, pub readonly rules: Rules }
   claim 1 <= @board.cell_count() <= 32 and @board.positions() <= max_positions
-  claim is_board_for(@board, @family)
+  claim if @rules is :built_in(family) { is_board_for(@board, family) }
+  claim if @rules is :custom(custom) { has_sets_on(@board, custom) }
 
 pub fn Game.new(kind: Kind, width: Side, height: Side, run: Side) -> Game {
   claim if succeeds {
-    family = result.family
-    (family.kind, family.width, family.height, family.run) == (kind, width, height, run)
+    result.rules is :built_in(family)
+      and (family.kind, family.width, family.height, family.run) == (kind, width, height, run)
   }
 
   // A game is only refused for the reason that's given.
@@ -47,7 +54,22 @@ pub fn Game.new(kind: Kind, width: Side, height: Side, run: Side) -> Game {
   board = Board.new(width, height, drops: kind == :drop)
   if board.has_more_positions_than(max_positions) { fail GameError.too_large }
 
-  Game { board, family: Family.new(kind, width, height, run) }
+  Game { board, rules: :built_in(Family.new(kind, width, height, run)) }
+}
+
+pub fn Game.custom(board: Board, custom: Custom) -> Game {
+  require 1 <= board.cell_count() <= 32 and not board.has_more_positions_than(max_custom_positions)
+  require has_sets_on(board, custom)
+  claim result.board == board and result.rules == :custom(custom)
+
+  Game { board, rules: :custom(custom) }
+}
+
+fn has_sets_on(board: Board, custom: Custom) -> Bool {
+  require board.cell_count() <= 32
+
+  end = u64(1) << board.cell_count()
+  custom.x_sets.all(set => set < end) and custom.o_sets.all(set => set < end)
 }
 
 // Either player may win any number of auctions, so this counts every way to fill the board.
@@ -130,21 +152,33 @@ pub fn Game.outcome(self, position: Position) -> Outcome? {
 
   if @has_won(:x, position.x) { return :won_by(:x) }
   if @has_won(:o, position.o) { return :won_by(:o) }
-  if @moves(position).is_empty() { :drawn } else { none }
+  if @moves(position).is_empty() { @full_outcome() } else { none }
 }
+
+// How the game ends if the board fills, and neither player has won by their stones.
+pub fn Game.full_outcome(self) -> Outcome {
+  if @rules is :custom(custom) and custom.full_winner is some(player) { return :won_by(player) }
+  :drawn
+}
+
+pub fn Game.is_hex(self) -> Bool { @rules is :built_in(family) and family.kind == :hex }
 
 // Returns the position in which X stands as `player` does in this one.
 pub fn Game.seen_by(self, player: Player, position: Position) -> Position {
   if player == :x { return position }
-  match @family.kind {
-    :row | :drop => Position { x: position.o, o: position.x }
-    :hex => Position { x: @family.transposed(position.o), o: @family.transposed(position.x) }
+  if @rules is :built_in(family) and family.kind == :hex {
+    return Position { x: family.transposed(position.o), o: family.transposed(position.x) }
   }
+
+  Position { x: position.o, o: position.x }
 }
 
 pub fn Game.has_won(self, player: Player, stones: Stones) -> Bool {
   claim never panics
   claim terminates
 
-  @family.has_won(player, stones)
+  match @rules {
+    :built_in(family) => family.has_won(player, stones)
+    :custom(custom) => custom.has_won(player, stones)
+  }
 }

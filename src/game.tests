@@ -1,5 +1,6 @@
 import random
 import ./plain_rules
+import ./random_games
 
 test "random games on every board follow the plain rules" {
   (kind, width, height) = (each(Kind.all), each(1..=9), each(1..=9))
@@ -8,6 +9,21 @@ test "random games on every board follow the plain rules" {
     game = Game.new(kind, width, height, run) catch _ { continue }
     for _ in 0..20 { check_random_game(game, edit rng) }
   }
+}
+
+test "so do random games with holes and sets of their own" {
+  var rng = random.new(1)
+  for _ in 0..2000 {
+    check_random_game(random_games.custom(edit rng, max_cells: 19), edit rng)
+  }
+}
+
+test "a set wins only for its owner, and comes before a full board" {
+  custom = Custom { name: "Test", x_sets: [0b011], o_sets: [], full_winner: :o }
+  game = Game.custom(Board.new(3, 1, drops: false), custom)
+  expect game.outcome(Position { o: 0b011 }) is none
+  expect game.outcome(Position { x: 0b011, o: 0b100 }) == :won_by(:x)
+  expect game.outcome(Position { x: 0b101, o: 0b010 }) == :won_by(:o)
 }
 
 fn check_random_game(game: Game, edit rng: random.Rng) {

@@ -1,7 +1,7 @@
 // Reads and writes games, boards, cells and bids.
 import ./auction { Bid, Chips, Purses }
 import ./board { Place, Side }
-import ./family { Kind }
+import ./family { Family, Kind }
 import ./game { Cell, Game, Position }
 import ./player { Player }
 
@@ -38,10 +38,17 @@ fn parse_length(text: Str) -> Side {
 }
 
 pub fn game_title(game: Game) -> Text {
-  board = "{game.board.width} by {game.board.height}"
-  match game.family.kind {
-    :row => "{game.family.run} in a row, on a {board} board"
-    :drop => "{game.family.run} in a row, on a {board} board where stones drop"
+  match game.rules {
+    :built_in(family) => family_title(family)
+    :custom(custom) => custom.name
+  }
+}
+
+fn family_title(family: Family) -> Text {
+  board = "{family.width} by {family.height}"
+  match family.kind {
+    :row => "{family.run} in a row, on a {board} board"
+    :drop => "{family.run} in a row, on a {board} board where stones drop"
     :hex => "Hex, on a {board} board: X joins left to right, and O top to bottom"
   }
 }
@@ -102,7 +109,7 @@ pub fn parse_position(game: Game, text: Str) -> Position {
 
 // Each row of a Hex board is half a cell further right than the one above.
 pub fn board_text(game: Game, position: Position) -> Text {
-  slant = if game.family.kind == :hex { " " } else { "" }
+  slant = if game.is_hex() { " " } else { "" }
   var text = ""
   for row in reverse 0..game.board.height {
     text.add("{slant.repeat(game.board.height - 1 - row)}  {row + 1} ")

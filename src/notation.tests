@@ -21,7 +21,8 @@ test "every name gives the game that it says, unless that can't be won or is too
     expect parse_game(name) fails game.GameError.too_large
   } else {
     rules = parse_game(name)
-    expect (rules.family.kind, rules.board.width, rules.board.height, rules.family.run)
+    :built_in(family) = rules.rules else panic("the game is built in")
+    expect (family.kind, rules.board.width, rules.board.height, family.run)
       == (kind, width, height, run)
   }
 }

@@ -1,8 +1,20 @@
+import random
 import ./notation
 import ./plain_rules
+import ./random_games
 
 test "each rank is a different position, and its moves lead to the ranks that the rules give" {
-  game = notation.parse_game(each("row:1x1:1", "hex:2", "tictactoe", "drop:4x3:3", "drop:2x7:4"))
+  check_ranks(
+    notation.parse_game(each("row:1x1:1", "hex:2", "tictactoe", "drop:4x3:3", "drop:2x7:4"))
+  )
+}
+
+test "that holds too on boards with holes, whose columns differ in height" {
+  var rng = random.new(1)
+  for _ in 0..30 { check_ranks(random_games.custom(edit rng, max_cells: 9)) }
+}
+
+fn check_ranks(game: Game) {
   ranking = Ranking.new(game)
   block_size = ranking.inner.size()
   expect ranking.outer.size() * block_size == game.position_count()

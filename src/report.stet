@@ -33,7 +33,7 @@ fn threshold_text(solution: Solution, chips: Int) -> Text {
 
 // Hex has no draws.
 fn goals(solution: Solution) -> List<Goal> {
-  if solution.game.family.kind == :hex { [:win] } else { [:win, :draw] }
+  if solution.game.is_hex() { [:win] } else { [:win, :draw] }
 }
 
 fn thresholds_table(solution: Solution, position: Position) -> Text {

@@ -35,7 +35,7 @@ pub spec fn Game.ending(self, position: Position) -> Outcome? {
 
   if @has_won(:x, position.x) { return :won_by(:x) }
   if @has_won(:o, position.o) { return :won_by(:o) }
-  if @is_full(position) { :drawn } else { none }
+  if @is_full(position) { @full_outcome() } else { none }
 }
 
 pub spec fn Game.is_in_play(self, position: Position) -> Bool {
@@ -67,7 +67,11 @@ pub proof fn same_cells_same_stones(a: Stones, b: Stones) {
 
 // Where this cell is in the position that O sees.
 pub spec fn Game.mirrored_cell(self, cell: Cell) -> Cell {
-  if @family.kind == :hex { @family.transposed_cell(cell) } else { cell }
+  if @rules is :built_in(family) and family.kind == :hex {
+    family.transposed_cell(cell)
+  } else {
+    cell
+  }
 }
 
 pub proof fn a_mirror_has_the_same_moves(game: Game, position: Position, cell: Cell) {
@@ -81,8 +85,9 @@ pub proof fn a_mirror_follows_a_move(game: Game, position: Position, player: Pla
   claim game.seen_by(:o, position.with_stone(player, cell))
     == game.seen_by(:o, position).with_stone(player.opponent(), game.mirrored_cell(cell))
 
-  if game.family.kind != :hex { return }
-  transposing_undoes_itself(game.family)
+  :built_in(family) = game.rules else return
+  if family.kind != :hex { return }
+  transposing_undoes_itself(family)
   moved_first = game.seen_by(:o, position.with_stone(player, cell))
   mirrored_first =
     game.seen_by(:o, position).with_stone(player.opponent(), game.mirrored_cell(cell))
@@ -99,9 +104,9 @@ pub proof fn a_mirror_swaps_the_winner(game: Game, position: Position) {
   claim game.is_full(mirror) == game.is_full(position)
 
   unfold Family.has_won
-  if game.family.kind == :hex {
-    transposing_undoes_itself(game.family)
-    same_cells_same_stones(game.family.transposed(mirror.o), position.x)
+  if game.rules is :built_in(family) and family.kind == :hex {
+    transposing_undoes_itself(family)
+    same_cells_same_stones(family.transposed(mirror.o), position.x)
   }
 
   prove every cell: Cell {

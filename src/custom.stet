@@ -1,0 +1,36 @@
+// Who has won in a game from a file.
+import ./game { Stones }
+import ./player { Player }
+
+pub data Custom {
+  name: Text,
+  x_sets: List<Stones>,
+  o_sets: List<Stones>,
+  full_winner: Player?,  // Who gets a full board on which nobody holds a set.
+}
+
+pub fn Custom.sets(self, player: Player) -> [Stones] {
+  match player {
+    :x => @x_sets
+    :o => @o_sets
+  }
+}
+
+pub spec fn holds_all(stones: Stones, set: Stones) -> Bool {
+  every cell in 0..64 {
+    if has_bit(set, cell) { has_bit(stones, cell) }
+  }
+}
+
+pub fn Custom.has_won(self, player: Player, stones: Stones) -> Bool {
+  // A player has won just when they hold every cell of one of their own sets.
+  claim if player == :x {
+    result == any set in @x_sets { holds_all(stones, set) }
+  }
+
+  claim if player == :o {
+    result == any set in @o_sets { holds_all(stones, set) }
+  }
+
+  @sets(player).any(set => stones & set == set)
+}
