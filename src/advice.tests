@@ -2,6 +2,7 @@ import random
 import ./notation
 import ./plain_rules
 import ./plain_search { Search }
+import ./random_games
 
 fn solved(name: Str, total: Int) -> Solution { solver.solve(notation.parse_game(name), total) }
 
@@ -56,7 +57,20 @@ test "the prospect is the best that can be forced, and the advice gets it agains
   set_time_limit(120s)
   total = each(0, 3, 8)
   solution = solved(each("tictactoe", "hex:3", "drop:3x3:3", "row:5x1:3"), total)
-  (game, player) = (solution.game, each(Player.all))
+  check_advice(solution, each(Player.all))
+}
+
+test "that holds for both sides, however unlike their goals" {
+  set_time_limit(120s)
+  var rng = random.new(2)
+  for _ in 0..150 {
+    solution = solver.solve(random_games.custom(edit rng, max_cells: 7), rng.below(7))
+    for player in Player.all { check_advice(solution, player) }
+  }
+}
+
+fn check_advice(solution: Solution, player: Player) {
+  (game, total) = (solution.game, solution.total)
   var wins = Search { game, total, player }
   var draws = Search { game, total, player, accepts_draw: true }
   var known = Map<State, Int>()

@@ -16,6 +16,11 @@ pub fn Custom.sets(self, player: Player) -> [Stones] {
   }
 }
 
+// Gives each player the other's goal.
+pub fn Custom.swapped(self) -> Custom {
+  Custom { name: @name, x_sets: @o_sets, o_sets: @x_sets, full_winner: @full_winner?.opponent() }
+}
+
 pub spec fn holds_all(stones: Stones, set: Stones) -> Bool {
   every cell in 0..64 {
     if has_bit(set, cell) { has_bit(stones, cell) }

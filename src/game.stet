@@ -163,7 +163,16 @@ pub fn Game.full_outcome(self) -> Outcome {
 
 pub fn Game.is_hex(self) -> Bool { @rules is :built_in(family) and family.kind == :hex }
 
-// Returns the position in which X stands as `player` does in this one.
+// Returns the game in which X has O's goal. A built-in game is its own mirror.
+pub fn Game.mirror(self) -> Game {
+  match @rules {
+    :built_in(_) => self
+    :custom(custom) => Game { board: @board, rules: :custom(custom.swapped()) }
+  }
+}
+
+// Returns the position in which X stands as `player` does in this one. For O, it's a position of
+// the mirror.
 pub fn Game.seen_by(self, player: Player, position: Position) -> Position {
   if player == :x { return position }
   if @rules is :built_in(family) and family.kind == :hex {

@@ -1,5 +1,5 @@
 // Works backward from the full boards to the empty one, to find X's threshold for a win in every
-// position. O's thresholds are those of the mirrored positions, so they take no room.
+// position. O's thresholds are X's in the mirror, so they take no room if that's the same game.
 part proofs/solver
 
 import parallel
@@ -15,18 +15,39 @@ const blocks_per_task = 32
 pub type Solution {
   pub readonly game: Game,
   pub readonly total: Chips,
-  ranking: Ranking,
-  thresholds: List<Threshold>,
+  table: Table,
+  mirror_table: Table?,
 }
+  claim @table.is_for(@game, @total)
+  claim if @mirror_table is some(other) { other.is_for(@game.mirror(), @total) }
+  // There's a second table just when the players' goals differ.
+  claim (@mirror_table is none) == (@game.mirror() == @game)
+
+// X's thresholds for a win.
+type Table { total: Chips, ranking: Ranking, thresholds: List<Threshold> }
   // There's one entry for each position, however many chips there are, and each is right.
-  claim @ranking.inner.game == @game and @thresholds.size == @game.position_count()
+  claim @thresholds.size == @ranking.inner.game.position_count()
   claim Target { ranking: @ranking, total: @total }.is_solved(@thresholds, 0)
+
+spec fn Table.is_for(self, game: Game, total: Chips) -> Bool {
+  @ranking.inner.game == game and @total == total
+}
 
 pub fn solve(game: Game, total: Chips) -> Solution {
   // Every game that's allowed gets solved, if there's enough memory.
   claim never panics
   claim terminates
   claim result.game == game and result.total == total
+
+  mirror = game.mirror()
+  mirror_table = if mirror == game { none } else { some(Table.new(mirror, total)) }
+  Solution { game, total, table: Table.new(game, total), mirror_table }
+}
+
+fn Table.new(game: Game, total: Chips) -> Table {
+  claim never panics
+  claim terminates
+  claim result.is_for(game, total)
 
   ranking = Ranking.new(game)
   solver = BlockSolver.new(ranking, total)
@@ -47,7 +68,7 @@ pub fn solve(game: Game, total: Chips) -> Solution {
     solver.solve_layer(stones, edit thresholds[first * block_size..cut], thresholds[cut..])
   }
 
-  Solution { game, total, ranking, thresholds }
+  Table { total, ranking, thresholds }
 }
 
 pub spec fn Solution.aim(self, player: Player, goal: Goal) -> Aim {
@@ -63,16 +84,27 @@ pub fn Solution.to_win(self, position: Position, player: Player) -> Threshold {
   // The table has the threshold of perfect play, for any game that isn't over.
   claim if @game.is_in_play(position) { result == aim.fewest_chips(position) }
 
-  rank = @ranking.rank(@game.seen_by(player, position))
+  proof if player == :o and @game.is_in_play(position) {
+    unfold @game.ending(position)
+    a_mirror_is_valid(@game, position)
+    o_needs_what_x_does_in_the_mirror(aim, position)
+  }
+
+  seen = @game.seen_by(player, position)
+  if player == :o and @mirror_table is some(other) { other.get(seen) } else { @table.get(seen) }
+}
+
+fn Table.get(self, position: Position) -> Threshold {
+  spec target = Target { ranking: @ranking, total: @total }
+  claim never panics
+  claim terminates
+  claim result.fits(@total)
+  claim if @ranking.inner.game.is_valid(position) { result == target.aim().fewest_chips(position) }
+
+  rank = @ranking.rank(position)
   proof {
-    target = Target { ranking: @ranking, total: @total }
     unfold target.entry(rank)
     unfold target.answer(rank / target.block_size(), rank % target.block_size())
-    if player == :o and @game.is_in_play(position) {
-      unfold @game.ending(position)
-      a_mirror_is_valid(@game, position)
-      o_needs_what_x_does_in_the_mirror(aim, position)
-    }
   }
 
   @thresholds[rank]
@@ -96,6 +128,7 @@ fn InnerLayer.new(inner: Region, stones: Int) -> InnerLayer {
 // All that's the same for every block.
 type BlockSolver {
   lost: Threshold,
+  if_full: Threshold,
   outer: read Region,
   inner_positions: List<Position>,
   inner_layers: List<InnerLayer>,
@@ -105,6 +138,7 @@ type BlockSolver {
   target: ProofOnly<Target>,
 }
   claim @lost == out_of_reach(@target.total) and identical(@outer, @target.ranking.outer)
+  claim @if_full == @target.if_full()
   claim @inner_positions.size == @target.block_size()
   claim every offset, position in @inner_positions {
     position == @target.ranking.inner.position(offset)
@@ -123,6 +157,11 @@ fn BlockSolver.new(ranking: Ranking, total: Chips) -> BlockSolver {
   inner = ranking.inner
   BlockSolver {
     lost: out_of_reach(total),
+    if_full: if inner.game.full_outcome() == :won_by(:x) {
+      already_won
+    } else {
+      out_of_reach(total)
+    },
     outer: ranking.outer,
     inner_positions: List.filled_by(inner.size(), offset => inner.position(offset)),
     inner_layers: List.filled_by(inner.layer_count(), stones => InnerLayer.new(inner, stones)),
@@ -214,9 +253,11 @@ inline fn BlockSolver.start_block(
   if_won.fill(@lost)
   if_lost.fill(already_won)
 
-  // The last layer's blocks end with full boards, where X has no move left to win by.
+  // The last layer's blocks end with full boards, where no move is left to change the result.
   if stones == @outer.layer_count() - 1 {
-    if_lost[@inner_layers[@inner_layers.size - 1].first..].fill(@lost)
+    first_full = @inner_layers[@inner_layers.size - 1].first
+    if_won[first_full..].fill(@if_full)
+    if_lost[first_full..].fill(@if_full)
   }
 
   prove every offset in 0..size {

@@ -1,11 +1,16 @@
+import random
 import ./family { Kind }
 import ./notation
 import ./plain_search { Search }
+import ./random_games
 
-// Searches from the board with every purse, and compares all that the search met on its way.
 fn check_against_search(name: Str, board: Str, total: Chips) {
   game = notation.parse_game(name)
-  start = notation.parse_position(game, board)
+  check_from(game, notation.parse_position(game, board), total)
+}
+
+// Searches from the board with every purse, and compares all that the search met on its way.
+fn check_from(game: Game, start: Position, total: Chips) {
   solution = solve(game, total)
   for player in Player.all {
     var search = Search { game, total, player }
@@ -30,6 +35,19 @@ test "so do those of games with many blocks" {
   (name, board) =
     each(("tictactoe", ".../.../..."), ("hex:3", ".../.../..."), ("drop:4x3:3", "..../..../.xo."))
   check_against_search(name, board, each(0, 1, 5))
+}
+
+test "so do those of games with holes, in which the players' goals may differ" {
+  set_time_limit(120s)
+  var rng = random.new(1)
+  for _ in 0..150 {
+    check_from(random_games.custom(edit rng, max_cells: 7), Position {}, rng.below(7))
+  }
+}
+
+test "a built-in game has only one table" {
+  expect solve(notation.parse_game(each("tictactoe", "drop:3x2:3", "hex:2")), 5).mirror_table
+    is none
 }
 
 // Develin and Payne give this share in "Discrete bidding games".

@@ -76,7 +76,7 @@ pub spec fn Game.mirrored_cell(self, cell: Cell) -> Cell {
 
 pub proof fn a_mirror_has_the_same_moves(game: Game, position: Position, cell: Cell) {
   claim game.mirrored_cell(game.mirrored_cell(cell)) == cell
-  claim game.is_move(game.seen_by(:o, position), game.mirrored_cell(cell))
+  claim game.mirror().is_move(game.seen_by(:o, position), game.mirrored_cell(cell))
     == game.is_move(position, cell)
 }
 
@@ -99,9 +99,10 @@ pub proof fn a_mirror_swaps_the_winner(game: Game, position: Position) {
   require game.is_valid(position)
 
   spec mirror = game.seen_by(:o, position)
-  claim game.has_won(:x, mirror.x) == game.has_won(:o, position.o)
-  claim game.has_won(:o, mirror.o) == game.has_won(:x, position.x)
-  claim game.is_full(mirror) == game.is_full(position)
+  claim game.mirror().has_won(:x, mirror.x) == game.has_won(:o, position.o)
+  claim game.mirror().has_won(:o, mirror.o) == game.has_won(:x, position.x)
+  claim game.mirror().is_full(mirror) == game.is_full(position)
+  claim (game.mirror().full_outcome() == :won_by(:x)) == (game.full_outcome() == :won_by(:o))
 
   unfold Family.has_won
   if game.rules is :built_in(family) and family.kind == :hex {
@@ -110,11 +111,11 @@ pub proof fn a_mirror_swaps_the_winner(game: Game, position: Position) {
   }
 
   prove every cell: Cell {
-    if game.is_move(position, cell) { not game.is_full(mirror) }
+    if game.is_move(position, cell) { not game.mirror().is_full(mirror) }
   }
 
   prove every cell: Cell {
-    if game.is_move(mirror, cell) { not game.is_full(position) }
+    if game.mirror().is_move(mirror, cell) { not game.is_full(position) }
   } by {
     a_mirror_has_the_same_moves(game, position, game.mirrored_cell(cell))
   }
@@ -122,7 +123,7 @@ pub proof fn a_mirror_swaps_the_winner(game: Game, position: Position) {
 
 pub proof fn a_mirror_is_valid(game: Game, position: Position) {
   require game.is_valid(position)
-  claim game.is_valid(game.seen_by(:o, position))
+  claim game.mirror().is_valid(game.seen_by(:o, position))
 }
 
 pub proof fn a_game_in_play_has_room(game: Game, position: Position) {

@@ -61,9 +61,18 @@ spec fn Target.is_full(self, block: Int, offset: Int) -> Bool {
   @ranking.outer.is_full(block) and @ranking.inner.is_full(offset)
 }
 
+// X's threshold on a full board where neither player has won by their stones.
+spec fn Target.if_full(self) -> Threshold {
+  if @aim().is_met_by(@ranking.inner.game.full_outcome()) {
+    already_won
+  } else {
+    out_of_reach(@total)
+  }
+}
+
 spec fn Target.first_stakes(self, block: Int, offset: Int) -> Stakes {
-  lost = out_of_reach(@total)
-  Stakes { if_won: lost, if_lost: if @is_full(block, offset) { lost } else { already_won } }
+  if @is_full(block, offset) { return Stakes { if_won: @if_full(), if_lost: @if_full() } }
+  Stakes { if_won: out_of_reach(@total), if_lost: already_won }
 }
 
 spec fn Target.last_stakes(self, block: Int, offset: Int) -> Stakes {

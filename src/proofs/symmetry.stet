@@ -1,4 +1,4 @@
-// Why a table of X's thresholds for a win also gives O's, and both players' for a draw.
+// Why X's thresholds for a win, in a game and its mirror, give O's, and both players' for a draw.
 part of perfect_play
 
 pub proof fn a_draw_denies_a_win(aim: Aim, position: Position) {
@@ -45,17 +45,22 @@ proof fn stakes_deny_the_rivals(aim: Aim, position: Position, end: Int) {
   }
 }
 
+// X's aim to win the game's mirror.
+pub spec fn Aim.mirror(self) -> Aim {
+  Aim { game: @game.mirror(), total: @total, player: :x, goal: :win }
+}
+
 pub proof fn o_needs_what_x_does_in_the_mirror(aim: Aim, position: Position) {
   require aim.player == :o and aim.goal == :win, aim.game.is_valid(position)
   require not (aim.game.has_won(:x, position.x) and aim.game.has_won(:o, position.o))
   decreases (aim.game.empty_cells(position), 1)
-  claim aim.fewest_chips(position) == aim.rival().fewest_chips(aim.game.seen_by(:o, position))
+  claim aim.fewest_chips(position) == aim.mirror().fewest_chips(aim.game.seen_by(:o, position))
 
-  (game, rival) = (aim.game, aim.rival())
+  (game, rival) = (aim.game, aim.mirror())
   mirror = game.seen_by(:o, position)
   a_mirror_swaps_the_winner(game, position)
   unfold game.ending(position)
-  unfold game.ending(mirror)
+  unfold rival.game.ending(mirror)
   if game.ending(position) is not none { return }
 
   stakes_cover_just_the_moves(aim, position, rival.stakes(mirror))
@@ -68,7 +73,9 @@ pub proof fn o_needs_what_x_does_in_the_mirror(aim: Aim, position: Position) {
   }
 
   prove every cell: Cell {
-    if game.is_move(mirror, cell) { aim.stakes(position).covers(rival.stakes_on(mirror, cell)) }
+    if rival.game.is_move(mirror, cell) {
+      aim.stakes(position).covers(rival.stakes_on(mirror, cell))
+    }
   } by {
     a_mirror_has_the_same_moves(game, position, game.mirrored_cell(cell))
     mirrored_moves_have_equal_stakes(aim, position, game.mirrored_cell(cell))
@@ -83,11 +90,11 @@ proof fn mirrored_moves_have_equal_stakes(aim: Aim, position: Position, cell: Ce
   decreases (game.empty_cells(position), 0)
 
   claim aim.stakes_on(position, cell)
-    == aim.rival().stakes_on(game.seen_by(:o, position), game.mirrored_cell(cell))
+    == aim.mirror().stakes_on(game.seen_by(:o, position), game.mirrored_cell(cell))
 
   prove every player: Player {
     aim.fewest_chips(position.with_stone(player, cell))
-      == aim.rival().fewest_chips(game.seen_by(:o, position.with_stone(player, cell)))
+      == aim.mirror().fewest_chips(game.seen_by(:o, position.with_stone(player, cell)))
   } by {
     a_move_fills_one_cell(game, position, player, cell)
     o_needs_what_x_does_in_the_mirror(aim, position.with_stone(player, cell))
