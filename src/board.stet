@@ -63,6 +63,8 @@ pub fn Board.cell_count(self) -> Size { @places.size }
 // Returns none for a hole, or a place that's off the board.
 pub fn Board.cell_at(self, place: Place) -> Size? { @places.find(place) }
 
+pub fn Board.has_cells(self, places: [Place]) -> Bool { places.all(place => @places.has(place)) }
+
 // Whether a stone on this cell needs no other under it.
 pub fn Board.is_bottom(self, cell: Int) -> Bool { starts_stack(@places, @drops, cell) }
 
