@@ -5,7 +5,8 @@ import system
 import ./advice { State }
 import ./auction { Chips, Purses }
 import ./fairness
-import ./game { GameError, Position }
+import ./game { Game, GameError, Position }
+import ./game_file
 import ./notation { NotationError }
 import ./play
 import ./player { Player }
@@ -15,7 +16,8 @@ import ./solver { Solution }
 // Solves board games in which every move is auctioned, and the winning bidder pays the loser.
 //
 // GAME is tictactoe, row:4x4:3 (three in a row, on a board 4 wide and 4 high), drop:5x4:4 (four in
-// a row, with stones that drop down a column) or hex:4.
+// a row, with stones that drop down a column), hex:4 or file:PATH (a game of your own, in a file
+// that README.md describes).
 data Options {
   chips: Chips = 100,  // how many chips there are in all
   board: Text?,        // the position to start from, top row first, as in x../.o./...
@@ -23,9 +25,9 @@ data Options {
 }
 
 type Command =
-  | solve(game: Text)         // print the thresholds and the fair starting purses
-  | advise(game: Text, Seat)  // suggest a bid and a move
-  | play(game: Text, Seat)    // play a match against the computer
+  | solve(game: cli.Setting)         // print the thresholds and the fair starting purses
+  | advise(game: cli.Setting, Seat)  // suggest a bid and a move
+  | play(game: cli.Setting, Seat)    // play a match against the computer
 
 data Seat {
   side: Player = :x,  // which side is yours
@@ -41,7 +43,19 @@ table UsageError  | message: Str {
   purse_too_large | "--purse can't be more than --chips"
 }
 
-fn solve_from(name: Str, options: Options, purse: Chips? = none) -> (Solution, Position) {
+// A game file couldn't be read, or has a mistake in it.
+data BadFile { message: Text }
+
+fn load_game(name: cli.Setting) -> Game {
+  file = name.setting().after_prefix("file:") else return notation.parse_game(name.text())
+  text = io.read_text("{file}") catch error { fail BadFile { message: error.unquoted() } }
+  game_file.parse(text) catch error {
+    line = if error.line is some(number) { "line {number}: " } else { "" }
+    fail BadFile { message: "{file}: {line}{error.problem.message}" }
+  }
+}
+
+fn solve_from(name: cli.Setting, options: Options, purse: Chips? = none) -> (Solution, Position) {
   claim if succeeds {
     result.0.game.is_valid(result.1) and result.0.game.outcome(result.1) is none
   }
@@ -49,7 +63,7 @@ fn solve_from(name: Str, options: Options, purse: Chips? = none) -> (Solution, P
   claim if succeeds { result.0.total == options.chips }
   claim if succeeds and purse is some(asked) { asked <= options.chips }
 
-  game = notation.parse_game(name)
+  game = load_game(name)
   position = if options.board is some(rows) {
     notation.parse_position(game, rows)
   } else {
@@ -136,6 +150,7 @@ fn main() -> u8 {
     return match failure {
       GameError(error) => report_error(2, error.message)
       NotationError(error) => report_error(2, error.message)
+      BadFile(error) => report_error(2, error.message)
       UsageError(error) => report_error(2, error.message)
       play.Abandoned(_) => report_error(1, "the input ended before the match did")
       io.Error(error) => report_error(1, "{error}")

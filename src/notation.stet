@@ -10,6 +10,7 @@ pub table NotationError | message: Str {
   bad_length            | "a side or a run has from 1 to 9 cells"
   wrong_shape           | "the board needs each of the game's rows in full, with / between them"
   unknown_symbol        | "each cell of the board is x, o or a period"
+  covered_hole          | "the board needs a _ wherever the game has a hole"
   floating_stone        | "the board has a stone with nothing under it"
   two_winners           | "both players have won on that board"
 }
@@ -63,7 +64,7 @@ spec fn shows_cell(game: Game, position: Position, lines: [Str], cell: Int) -> B
     and has_bit(position.o, cell) == (symbol is 'o' | 'O')
 }
 
-// Reads rows from the top down, as in x../.o./...
+// Reads rows from the top down, as in x../.o./..., with _ for a hole.
 pub fn parse_position(game: Game, text: Str) -> Position {
   claim if succeeds { game.is_valid(result) }
   claim if succeeds {
@@ -87,6 +88,11 @@ pub fn parse_position(game: Game, text: Str) -> Position {
         }
       }
 
+      cell = game.cell_at(column, row) else {
+        if symbol == '_' { continue }
+        fail NotationError.covered_hole
+      }
+
       player: Player = match symbol {
         'x' | 'X' => :x
         'o' | 'O' => :o
@@ -94,7 +100,6 @@ pub fn parse_position(game: Game, text: Str) -> Position {
         else => fail NotationError.unknown_symbol
       }
 
-      cell = game.cell_at(column, row) else fail NotationError.wrong_shape
       if not game.moves(position).has(cell) { fail NotationError.floating_stone }
       position = position.with_stone(player, cell)
     }

@@ -1,3 +1,5 @@
+import ./game_file
+
 test "games are read by name" {
   expect parse_game("tictactoe") == parse_game("row:3x3:3")
   expect parse_game("drop:5x4:3") == Game.new(:drop, 5, 4, 3)
@@ -42,6 +44,25 @@ test "a board that can't come up in the game is refused" {
   expect drawn("hex:2", each("../.0", "../.é")) fails NotationError.unknown_symbol
   expect drawn("drop:2x2:2", "x./.o") fails NotationError.floating_stone
   expect drawn("tictactoe", "xxx/ooo/...") fails NotationError.two_winners
+}
+
+const well = "name The well\nboard .._/._./...\ndrop\nx wins a1 a2\no wins b1 b3"
+
+test "a hole is written and drawn as _, just where the game has one" {
+  rules = game_file.parse(well)
+  expect board_text(rules, parse_position(rules, ".o_/._./.xO")).lines()
+    == ["  3  . O _", "  2  . _ .", "  1  . X O", "     a b c"]
+  expect parse_position(rules, each(".../._./...", ".._/.x./.o.")) fails NotationError.covered_hole
+  expect parse_position(rules, ".._/._./_..") fails NotationError.unknown_symbol
+  expect drawn("hex:2", "../._") fails NotationError.unknown_symbol
+}
+
+test "a stone falls past a hole, and can't be played on one" {
+  rules = game_file.parse(well)
+  expect parse_position(rules, ".o_/._./...") fails NotationError.floating_stone
+  position = parse_position(rules, ".._/._./.x.")
+  expect rules.moves(position).map(cell => cell_name(rules, cell)) == ["a1", "b3", "c1"]
+  expect parse_move(rules, position, each("b2", "c3")) is none
 }
 
 test "only a legal move is read" {

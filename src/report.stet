@@ -17,7 +17,7 @@ pub fn summary(solution: Solution, position: Position) -> Text {
   """
     {notation.game_title(game)}
     Solved {game.position_count().with_commas()} positions for {chips}.
-
+    {sets_line(game)}
     {board_text(game, position)}
 
     {thresholds_table(solution, position)}
@@ -27,13 +27,20 @@ pub fn summary(solution: Solution, position: Position) -> Text {
     """
 }
 
+// This is empty for a built-in game, and otherwise has its line end.
+fn sets_line(game: Game) -> Text {
+  :custom(custom) = game.rules else return ""
+  "Winning sets: X {custom.x_sets.size}, O {custom.o_sets.size}.\n"
+}
+
 fn threshold_text(solution: Solution, chips: Int) -> Text {
   if chips > solution.total { "never" } else { "{chips}" }
 }
 
-// Hex has no draws.
+// Hex has no draws, and nor has a game that gives a full board to a player.
 fn goals(solution: Solution) -> List<Goal> {
-  if solution.game.is_hex() { [:win] } else { [:win, :draw] }
+  game = solution.game
+  if game.is_hex() or game.full_outcome() != :drawn { [:win] } else { [:win, :draw] }
 }
 
 fn thresholds_table(solution: Solution, position: Position) -> Text {
