@@ -2,6 +2,8 @@
 import ./game { Stones }
 import ./player { Player }
 
+const chunk_size = 1024
+
 pub data Custom {
   name: Text,
   x_sets: List<Stones>,
@@ -38,4 +40,24 @@ pub fn Custom.has_won(self, player: Player, stones: Stones) -> Bool {
   }
 
   @sets(player).any(set => stones & set == set)
+}
+
+// Whether the player has won, for each way to hold some of the cells. A file may have thousands of
+// sets, so each chunk tries only those that its last and fullest entry holds.
+pub fn Custom.list_wins(self, player: Player, cells: Int) -> List<Bool> {
+  require 0 <= cells <= 32
+  claim never panics
+  claim result.size == 1 << cells
+  claim every stones, has_won in result { has_won == @has_won(player, u64(stones)) }
+
+  var wins = List.filled(1 << cells, false)
+  wins.parallel_chunks(chunk_size, (first, edit chunk) => {
+    fullest = u64(first + chunk_size - 1)
+    in_reach = @sets(player).filter(set => fullest & set == set)
+    for at in 0..chunk.size {
+      chunk[at] = in_reach.any(set => u64(first + at) & set == set)
+    }
+  })
+
+  wins
 }

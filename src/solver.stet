@@ -175,6 +175,7 @@ fn winning_sets(game: Game, player: Player) -> List<Bool> {
   claim never panics
   claim lists_wins(result, game, player)
 
+  if game.rules is :custom(custom) { return custom.list_wins(player, game.cell_count()) }
   parallel.filled_by(1 << game.cell_count(), stones => game.has_won(player, u64(stones)))
 }
 
