@@ -16,6 +16,21 @@ expect_line '^for O to win +32767 +32768$'
 expect_line '^Solved 28,629,151 positions'
 expect_line '^for X to win +552 +553$'
 
+# A built-in game has the same answers when it's written as a file, even if O is given one more set
+# that adds nothing, so that O's table is solved separately.
+cat > four.txt << END
+name Four in a row
+board ...../...../...../.....
+drop
+either shape a1 b1 c1 d1
+either shape a1 b2 c3 d4
+o wins a1 b1 c1 d1 e1
+END
+"$PROGRAM" solve drop:5x4:4 --chips 1000 | tail -n +3 > built_in
+"$PROGRAM" solve file:"$PWD/four.txt" --chips 1000 > out
+expect_line '^Winning sets: X 17, O 18\.$'
+tail -n +4 out | diff - built_in
+
 # Someone who never bids loses four auctions running.
 printf '0\n0\n0\n0\n' | "$PROGRAM" play hex:4 > out
 expect_line '^The computer wins\.$'
