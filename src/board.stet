@@ -34,7 +34,11 @@ pub fn Board.new(width: Side, height: Side, drops: Bool, holes: [Place] = []) ->
 
   var places = List<Place>()
   for column in 0..width {
+    invariant are_cells_before(places, Place { column, row: 0 }, width, height, holes)
+
     for row in 0..height {
+      invariant are_cells_before(places, Place { column, row }, width, height, holes)
+
       if not holes.has(Place { column, row }) { places.push(Place { column, row }) }
     }
   }
@@ -43,8 +47,15 @@ pub fn Board.new(width: Side, height: Side, drops: Bool, holes: [Place] = []) ->
 }
 
 fn find_stack_starts(places: [Place], drops: Bool) -> List<Int> {
+  proved require are_in_order(places, 9, 9)
+  claim never panics
+  claim are_stack_starts(result, places, drops)
+
   var starts = List<Int>()
   for cell in 0..places.size {
+    invariant are_stack_starts(starts + [cell], places[..cell], drops)
+    invariant if cell > 0 { cell - 1 - starts[starts.size - 1] <= places[cell - 1].row }
+
     if starts_stack(places, drops, cell) { starts.push(cell) }
   }
 
@@ -66,19 +77,34 @@ pub fn Board.cell_at(self, place: Place) -> Size? { @places.find(place) }
 pub fn Board.has_cells(self, places: [Place]) -> Bool { places.all(place => @places.has(place)) }
 
 // Whether a stone on this cell needs no other under it.
-pub fn Board.is_bottom(self, cell: Int) -> Bool { starts_stack(@places, @drops, cell) }
+pub fn Board.is_bottom(self, cell: Int) -> Bool {
+  require 0 <= cell < @cell_count()
+
+  starts_stack(@places, @drops, cell)
+}
 
 pub fn Board.stack_count(self) -> Int { @stack_starts.size - 1 }
 
 // A stack's lowest cell. One past the last stack, it's the number of cells.
-pub fn Board.stack_start(self, stack: Int) -> Int { @stack_starts[stack] }
+pub fn Board.stack_start(self, stack: Int) -> Int {
+  require 0 <= stack <= @stack_count()
+
+  @stack_starts[stack]
+}
 
 pub fn Board.stack_height(self, stack: Int) -> Side {
+  require 0 <= stack < @stack_count()
+
   @stack_starts[stack + 1] - @stack_starts[stack]
 }
 
 // The number of ways to fill one stack, in part or in whole.
-pub fn Board.stack_states(self, stack: Int) -> Int { (2 << @stack_height(stack)) - 1 }
+pub fn Board.stack_states(self, stack: Int) -> Int {
+  require 0 <= stack < @stack_count()
+  claim 3 <= result <= 1023
+
+  (2 << @stack_height(stack)) - 1
+}
 
 // The number of ways to fill these stacks, or none if that's over 2^32.
 pub fn Board.count_fillings(self, first: Int, end: Int) -> Int? {

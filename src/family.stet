@@ -2,7 +2,7 @@
 part proofs/lines, proofs/paths
 
 import ./board { Side }
-import ./game { Cell, Stones, stone_at }
+import ./game { Cell, Stones, stone_at, stones_on_the_board_are_small }
 import ./player { Player }
 
 pub type Kind =
@@ -141,7 +141,7 @@ fn Family.joins_left_to_right(self, stones: Stones) -> Bool {
   }
 
   proof if @is_on_board(stones) {
-    prove reached < 1 << @cell_count()
+    stones_on_the_board_are_small(reached, @cell_count())
     a_settled_flood_decides(self, reached, stones, steps)
   }
 

@@ -2,8 +2,8 @@
 // that.
 part proofs/game
 
-import ./board { Board, Place, Side }
-import ./custom { Custom }
+import ./board { Board, Place, Side, a_rectangle_has_a_power_of_fillings }
+import ./custom { Custom, holds_all }
 import ./family { Family, Kind, transposing_undoes_itself }
 import ./player { Player }
 
@@ -41,6 +41,10 @@ pub fn Game.new(kind: Kind, width: Side, height: Side, run: Side) -> Game {
       and (family.kind, family.width, family.height, family.run) == (kind, width, height, run)
   }
 
+  claim if succeeds {
+    result.position_count() == count_positions(kind, width, height)
+  }
+
   // A game is only refused for the reason that's given.
   claim if fails GameError.run_too_long { run > width and run > height }
   claim if fails GameError.uneven_hex { kind == :hex and not (width == height == run) }
@@ -52,6 +56,7 @@ pub fn Game.new(kind: Kind, width: Side, height: Side, run: Side) -> Game {
   if kind == :hex and (width != run or height != run) { fail GameError.uneven_hex }
   if width * height > 32 { fail GameError.too_large }
   board = Board.new(width, height, drops: kind == :drop)
+  proof a_rectangle_has_a_power_of_fillings(board, 0)
   if board.has_more_positions_than(max_positions) { fail GameError.too_large }
 
   Game { board, rules: :built_in(Family.new(kind, width, height, run)) }
@@ -133,14 +138,35 @@ pub fn Game.moves(self, position: Position) -> List<Cell> {
     result.has(cell) == (not position.is_taken(cell) and not floats)
   }
 
+  // No stone goes on a hole, since a hole isn't among the places.
   claim every cell in result { cell < @board.places.size }
 
   var moves = List<Cell>()
   for cell in 0..@cell_count() {
+    invariant moves.size <= cell
+
     if position.owner(cell) is none and @is_supported(position, cell) { moves.push(cell) }
   }
 
   moves
+}
+
+// A stone that drops goes on the lowest empty cell of its column, whatever holes it passes.
+pub proof fn a_stone_falls_past_holes(game: Game, position: Position, cell: Cell) {
+  spec places = game.board.places
+
+  require game.board.drops, game.is_valid(position), cell < game.cell_count()
+
+  claim game.is_move(position, cell)
+    == (not position.is_taken(cell) and every other, place in places {
+      if place.column == places[cell].column and place.row < places[cell].row {
+        position.is_taken(other)
+      }
+    })
+
+  if not game.board.is_bottom(cell) and position.is_taken(cell - 1) {
+    a_stone_has_no_gap_under_it(game, position, cell - 1)
+  }
 }
 
 // Returns none while the game goes on.
@@ -149,6 +175,18 @@ pub fn Game.outcome(self, position: Position) -> Outcome? {
   claim terminates
   claim result == @ending(position)
   claim if result is none { not @is_full(position) }
+
+  // In a game from a file, a player wins just when they hold one of their own sets, or `full` gives
+  // them the board. Play stops at the first set, so the players never both hold one.
+  claim if @rules is :custom(custom) {
+    x_holds = any set in custom.x_sets { holds_all(position.x, set) }
+    o_holds = any set in custom.o_sets { holds_all(position.o, set) }
+    is_spent = @is_full(position) and not x_holds and not o_holds
+    (x_holds and o_holds)
+      or ((result == :won_by(:x)) == (x_holds or (is_spent and custom.full_winner == :x))
+        and (result == :won_by(:o)) == (o_holds or (is_spent and custom.full_winner == :o))
+        and (result == :drawn) == (is_spent and custom.full_winner is none))
+  }
 
   if @has_won(:x, position.x) { return :won_by(:x) }
   if @has_won(:o, position.o) { return :won_by(:o) }

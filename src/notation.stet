@@ -136,6 +136,8 @@ fn place_symbol(game: Game, position: Position, column: Int, row: Int) -> Str {
 fn column_letter(column: Int) -> Char { Char('a' + u8(column)) }
 
 pub fn cell_name(game: Game, cell: Cell) -> Text {
+  require cell < game.cell_count()
+
   Place { column, row } = game.board.places[cell]
   "{column_letter(column)}{row + 1}"
 }
@@ -160,6 +162,14 @@ pub fn parse_move(game: Game, position: Position, text: Str) -> Cell? {
 pub proof fn a_move_reads_back(game: Game, position: Position, cell: Cell) {
   require game.is_move(position, cell)
   claim parse_move(game, position, cell_name(game, cell)) == cell
+
+  prove game.moves(position).has(cell)
+  prove cell_name(game, cell).lower_ascii() == cell_name(game, cell)
+  prove every other: Cell {
+    if other < game.cell_count() and cell_name(game, other) == cell_name(game, cell) {
+      other == cell
+    }
+  }
 }
 
 // In a bid or a purse, a star stands for the token.

@@ -4,7 +4,7 @@
 // make a block, and a move in the outer region takes a whole block to another, item for item.
 part proofs/codes, proofs/ranking
 
-import ./board { Board, Side }
+import ./board { Board, Side, a_part_has_fewer_fillings, fillings_multiply }
 import ./counting_sort { Order }
 import ./game { Cell, Game, Position, same_cells_same_stones }
 import ./player { Player }
@@ -24,6 +24,7 @@ pub fn Ranking.new(game: Game) -> Ranking {
   stacks = game.board.stack_count()
   var cut = 1
   while cut < stacks and count_fillings(game, 0, cut) < min_block_size { cut += 1 }
+  proof fillings_multiply(game.board, 0, cut, stacks)
   Ranking { inner: Region.new(game, 0, cut), outer: Region.new(game, cut, stacks) }
 }
 
@@ -89,6 +90,7 @@ fn count_fillings(game: Game, first_stack: Int, end_stack: Int) -> Int {
   claim never panics
   claim result == game.board.fillings(first_stack, end_stack) and result <= 1 << 32
 
+  proof a_part_has_fewer_fillings(game.board, first_stack, end_stack)
   game.board.count_fillings(first_stack, end_stack) else panic("the game is too large")
 }
 
@@ -232,6 +234,8 @@ pub fn Region.moves(self, rank: Int) -> List<Move> {
     }
 
     proof a_stack_has_one_move(self, rank, stack)
+    proof fillings_multiply(board, @first_stack, stack, stack + 1)
+    proof a_part_has_fewer_fillings(board, @first_stack, stack + 1)
     radix = u32(board.stack_states(stack))
     digit = rest % radix
     prove digit == digit_of(board, code, @first_stack, stack)

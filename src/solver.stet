@@ -347,8 +347,8 @@ simd fn BlockSolver.finish_block(
 
       proof the_last_stakes_give_the_answer(@target, block, offset)
       inner = @inner_positions[offset]
-      proof stones_on_the_board_are_small(@outer.game, outer.x | inner.x)
-      proof stones_on_the_board_are_small(@outer.game, outer.o | inner.o)
+      proof stones_on_the_board_are_small(outer.x | inner.x, @outer.game.cell_count())
+      proof stones_on_the_board_are_small(outer.o | inner.o, @outer.game.cell_count())
       if @o_has_won[outer.o | inner.o] { entries[offset] = @lost }
       if @x_has_won[outer.x | inner.x] { entries[offset] = already_won }
     }

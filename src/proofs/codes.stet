@@ -142,4 +142,6 @@ proof fn a_digit_extends_a_code(
   }
 
   claim if region.game.is_valid(position) { is_a_stack(position, bottom, height) }
+
+  a_part_has_fewer_fillings(board, stack, region.end_stack)
 }

@@ -60,6 +60,19 @@ pub proof fn a_move_fills_one_cell(game: Game, position: Position, player: Playe
   count_differs_at(cells, cell, at => not position.is_taken(at), at => not next.is_taken(at))
 }
 
+proof fn a_stone_has_no_gap_under_it(game: Game, position: Position, cell: Cell) {
+  spec places = game.board.places
+
+  require game.board.drops, game.is_valid(position), position.is_taken(cell)
+  decreases cell
+
+  claim every other in 0..cell {
+    if places[other].column == places[cell].column { position.is_taken(other) }
+  }
+
+  if not game.board.is_bottom(cell) { a_stone_has_no_gap_under_it(game, position, cell - 1) }
+}
+
 pub proof fn same_cells_same_stones(a: Stones, b: Stones) {
   require every cell in 0..64 { has_bit(a, cell) == has_bit(b, cell) }
   claim a == b by bits
@@ -135,11 +148,7 @@ pub proof fn a_game_in_play_has_room(game: Game, position: Position) {
   }
 }
 
-pub spec fn Game.is_on_board(self, stones: Stones) -> Bool {
-  every cell in @cell_count()..64 { not has_bit(stones, cell) }
-}
-
-pub proof fn stones_on_the_board_are_small(game: Game, stones: Stones) {
-  require game.is_on_board(stones)
-  claim stones < 1 << game.cell_count()
+pub proof fn stones_on_the_board_are_small(stones: Stones, cell_count: Int) {
+  require 0 <= cell_count <= 32, every cell in cell_count..64 { not has_bit(stones, cell) }
+  claim stones < 1 << cell_count
 }
