@@ -138,18 +138,51 @@ fn Goal.sets_on(self, board: Board) -> List<List<Place>> {
   if board.has_cells(@places) { [@places] } else { [] }
 }
 
+spec fn Goal.gives(self, board: Board, player: Player, set: Stones) -> Bool {
+  @owners.has(player) and any places in @sets_on(board) { set == stones_on(board, places) }
+}
+
 // Each different set comes once. They're sorted, so that players with the same sets share a table.
 fn winning_sets(board: Board, goals: [Goal], player: Player) -> List<Stones> {
+  require board.cell_count() <= 32
+
+  // A player gets all the sets of the statements that name them, and no others.
+  claim every set: Stones {
+    result.has(set) == any goal in goals { goal.gives(board, player, set) }
+  }
+
   var sets = Set<Stones>()
-  for goal in goals {
+  for done, goal in goals {
+    invariant every set: Stones {
+      sets.has(set) == any earlier in goals[..done] { earlier.gives(board, player, set) }
+    }
+
     if not goal.owners.has(player) { continue }
-    for places in goal.sets_on(board) { sets.add(stones_on(board, places)) }
+    spec before = sets
+    given = goal.sets_on(board)
+    for added, places in given {
+      invariant every set: Stones {
+        sets.has(set)
+          == (before.has(set) or any earlier in given[..added] { set == stones_on(board, earlier) })
+      }
+
+      sets.add(stones_on(board, places))
+    }
+
+    prove every set: Stones {
+      sets.has(set) == (before.has(set) or goal.gives(board, player, set))
+    }
   }
 
   sets.keys().sorted()
 }
 
 fn stones_on(board: Board, places: [Place]) -> Stones {
+  require board.cell_count() <= 32
+  claim every cell in 0..64 {
+    has_bit(result, cell) == (cell < board.places.size and places.has(board.places[cell]))
+  }
+
   var stones: Stones = 0
   for cell, place in board.places {
     if places.has(place) { stones |= stone_at(cell) }

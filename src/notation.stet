@@ -64,6 +64,13 @@ spec fn shows_cell(game: Game, position: Position, lines: [Str], cell: Int) -> B
     and has_bit(position.o, cell) == (symbol is 'o' | 'O')
 }
 
+// In its first `columns` places, the line has a _ just where this row of the board has a hole.
+spec fn shows_holes(game: Game, row: Int, line: Str, columns: Int) -> Bool {
+  columns <= line.size and every column in 0..columns {
+    (line[column] == '_') != game.board.places.has(Place { column, row })
+  }
+}
+
 // Reads rows from the top down, as in x../.o./..., with _ for a hole.
 pub fn parse_position(game: Game, text: Str) -> Position {
   claim if succeeds { game.is_valid(result) }
@@ -71,6 +78,9 @@ pub fn parse_position(game: Game, text: Str) -> Position {
     typed = text.split('/').list()
     typed.size == game.board.height
       and every cell in 0..game.cell_count() { shows_cell(game, result, typed, cell) }
+      and every level in 0..typed.size {
+        shows_holes(game, level, typed[typed.size - 1 - level], game.board.width)
+      }
   }
 
   lines = text.split('/').list()
@@ -80,6 +90,11 @@ pub fn parse_position(game: Game, text: Str) -> Position {
   for row, line in lines.reversed() {
     if line.char_count() != game.board.width { fail NotationError.wrong_shape }
     for column, symbol in line.bytes {
+      invariant every below in 0..row {
+        shows_holes(game, below, lines[lines.size - 1 - below], game.board.width)
+      }
+
+      invariant shows_holes(game, row, line, min(column, game.board.width))
       invariant every cell, place in game.board.places {
         if place.row < row or (place.row == row and place.column < column) {
           shows_cell(game, position, lines, cell)
