@@ -34,8 +34,6 @@ pub fn Board.new(width: Side, height: Side, drops: Bool, holes: [Place] = []) ->
 
   var places = List<Place>()
   for column in 0..width {
-    invariant are_cells_before(places, Place { column, row: 0 }, width, height, holes)
-
     for row in 0..height {
       invariant are_cells_before(places, Place { column, row }, width, height, holes)
 
@@ -53,6 +51,7 @@ fn find_stack_starts(places: [Place], drops: Bool) -> List<Int> {
 
   var starts = List<Int>()
   for cell in 0..places.size {
+    // The stacks so far cover the cells so far, and the last is no taller than its top cell's row.
     invariant are_stack_starts(starts + [cell], places[..cell], drops)
     invariant if cell > 0 { cell - 1 - starts[starts.size - 1] <= places[cell - 1].row }
 

@@ -122,7 +122,6 @@ fn Region.rank(self, position: Position) -> Int {
   board = @game.board
   var code = 0
   for stack in reverse @first_stack..@end_stack {
-    invariant 0 <= code < board.fillings(stack, @end_stack)
     invariant if @game.is_valid(position) { @encodes(position, code, from: stack) }
 
     digit = stack_digit(position, board.stack_start(stack), board.stack_height(stack))

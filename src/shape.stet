@@ -49,16 +49,6 @@ pub fn copies(board: Board, pattern: [Place]) -> List<List<Place>> {
 
   var found = List<List<Place>>()
   for way in 0..8 {
-    invariant every known in found {
-      any made: Motion { is_copy_on(board, known, pattern, made) }
-    }
-
-    invariant every made: Motion {
-      every known: List<Place> {
-        if is_copy_on(board, known, pattern, made) and made.way() < way { found.has(known) }
-      }
-    }
-
     turn = Motion {
       swaps_axes: way / 4 == 1,
       flips_columns: way / 2 % 2 == 1,
@@ -83,13 +73,6 @@ pub fn copies(board: Board, pattern: [Place]) -> List<List<Place>> {
       motion = Motion { ..turn, right: anchor.column - first.column, up: anchor.row - first.row }
       moved = pattern.map(place => motion.apply(place))
       prove is_copy(moved, pattern, motion)
-      prove every made: Motion {
-        every known: List<Place> {
-          if is_copy(known, pattern, made) and made.way() == way and known[0] == anchor {
-            known == moved
-          }
-        }
-      }
 
       if board.has_cells(moved) { found.push(moved) }
     }

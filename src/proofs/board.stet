@@ -95,9 +95,7 @@ proof fn a_rectangle_has_even_stacks(board: Board, stack: Int) {
 
   if stack == 0 { return }
   a_rectangle_has_even_stacks(board, stack - 1)
-  prove every cell in 0..board.cell_count() { board.is_bottom(cell) == (cell % height == 0) } by {
-    cases board.height
-  }
+  prove every cell in 0..board.cell_count() { board.is_bottom(cell) == (cell % height == 0) }
 
   (bottom, end) = (board.stack_start(stack - 1), board.stack_start(stack))
   prove end % height == 0

@@ -52,10 +52,6 @@ proof fn stones_fit_their_stacks(board: Board, code: Int, first: Int, end: Int) 
   radix = board.stack_states(first)
   height_is_a_logarithm(code % radix, board.stack_height(first))
   stones_fit_their_stacks(board, code / radix, first + 1, end)
-  prove digit_of(board, code, first, first) == code % radix
-  prove every stack in first + 1..end {
-    digit_of(board, code / radix, first + 1, stack) == digit_of(board, code, first, stack)
-  }
 }
 
 spec fn stone_at(digit: Int, level: Int) -> Player? {
