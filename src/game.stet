@@ -195,6 +195,8 @@ pub fn Game.outcome(self, position: Position) -> Outcome? {
 
 // How the game ends if the board fills, and neither player has won by their stones.
 pub fn Game.full_outcome(self) -> Outcome {
+  claim if @rules is :built_in(_) { result == :drawn }
+
   if @rules is :custom(custom) and custom.full_winner is some(player) { return :won_by(player) }
   :drawn
 }
@@ -223,6 +225,12 @@ pub fn Game.seen_by(self, player: Player, position: Position) -> Position {
 pub fn Game.has_won(self, player: Player, stones: Stones) -> Bool {
   claim never panics
   claim terminates
+
+  // A built-in game is won by a straight run that's long enough, or in Hex by a chain.
+  claim if @rules is :built_in(family) and family.is_on_board(stones) {
+    result
+      == if family.kind == :hex { family.has_path(player, stones) } else { family.has_line(stones) }
+  }
 
   match @rules {
     :built_in(family) => family.has_won(player, stones)

@@ -77,6 +77,8 @@ pub fn play_match(solution: Solution, start: State, person: Player) fails Abando
 
     say("\n{board_text(game, state.position)}\n\nPurses: {purses_text(state.purses)}")
     if game.outcome(state.position) is some(outcome) {
+      // This only makes the proof quicker.
+      prove state.keeps_goals_of(start, solution, computer)
       proof advice.kept_goals_are_met(solution, start, state, computer, outcome)
       say(outcome_text(outcome, person))
       return

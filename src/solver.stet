@@ -22,6 +22,7 @@ pub type Solution {
   claim if @mirror_table is some(other) { other.is_for(@game.mirror(), @total) }
   // There's a second table just when the players' goals differ.
   claim (@mirror_table is none) == (@game.mirror() == @game)
+  claim if @game.rules is :built_in(_) { @mirror_table is none }
 
 // X's thresholds for a win.
 type Table { total: Chips, ranking: Ranking, thresholds: List<Threshold> }
