@@ -15,6 +15,7 @@ bid of `5*` wins a tie and hands the token over, while a plain `5` loses the tie
 | `row:WxH:K` | K in a row wins, on a board W wide and H high. `tictactoe` is `row:3x3:3`. |
 | `drop:WxH:K` | The same, but a stone drops to the bottom of its column. |
 | `hex:N` | Hex, up to `hex:4`. X joins left to right, and O top to bottom. |
+| `file:PATH` | A game of your own, as described below. |
 
 `--chips` is the total, from 0 to 65,534, and is 100 unless you say. `--board` starts from a
 position, top row first. For `advise` and `play`, `--as` is your side, `--purse` your share of the
@@ -39,11 +40,48 @@ the chips are shared out as fairly as they can be for that holder.
 In a match, the computer shows the SHA-256 of its bid and some random digits before it asks for
 yours, and reveals them afterward. To check one, run `printf %s 'REVEALED TEXT' | sha256sum`.
 
+## A game of your own
+Write the game in a text file, and name it as in `tmp/bidding solve file:maker.txt`.
+
+    name Maker and Breaker
+    board .../.../...
+    # X needs a line, and O only has to stop that.
+    x shape a1 b1 c1
+    x shape a1 b2 c3
+    full o
+
+Each line is one statement, in any order. Blank lines, and those that begin with `#`, are skipped.
+Extra spaces and Windows line ends don't matter, and a cell's letter may be a capital.
+
+| Statement | Meaning |
+|-|-|
+| `name TEXT` | Required. The title that `solve` and `play` print. |
+| `board ROWS` | Required. Up to 9 rows of up to 9, top row first, with `.` for a cell and `_` for a hole, which is never played. It needs at least one cell. |
+| `drop` | A stone goes on the lowest empty cell of its column, falling past holes. |
+| `WHO wins CELLS` | Holding all of these cells wins at once. WHO is `x`, `o` or `either`. |
+| `WHO shape CELLS` | So does holding any copy of this pattern, slid, turned by right angles or flipped, whose cells are all on the board. Write it anywhere from a1 to i9. Its gaps may lie over holes. |
+| `full x`, `full o` | That player wins a full board on which nobody holds a winning set. Otherwise that's a draw. |
+
+Only `wins` and `shape` may be repeated, and a player may have no sets. Cells are named by their
+place in the whole rectangle, with a1 at the bottom left. A hole is drawn as `_`, and `--board` needs
+`_` just where the file has one. `solve` says how many different winning sets each player has, and
+with `full` the thresholds for a draw are left out.
+
+A game may have up to 2^31 positions. They number 3 to the power of the cells, which allows 19 cells
+however they're spread. With `drop`, each column of n cells multiplies them by 2^(n+1) - 1.
+
+A file with a mistake is refused with exit code 2 and the number of its first bad line. That includes
+a set with no cells or with a cell twice, a `wins` cell that's a hole or off the board, and a shape
+that fits nowhere.
+
 ## How it works
 An extra chip never hurts, so a position needs only the fewest chips with which X wins: one 16-bit
 number with the token, and one without. O's thresholds are X's in the mirrored position, and a draw
 takes whatever denies the other player a win. Positions are ranked, so the table has no keys, and
 it's filled backward from the full boards, on all cores. Each run solves its game afresh.
+
+If a file gives the players different goals, O's thresholds come from a second table, for the game
+with the goals swapped. That makes about 8 bytes a position in place of 4. Holes take no room.
 
 | Game | Positions | Time on 4 cores | Memory |
 |-|-:|-:|-:|
@@ -52,20 +90,24 @@ it's filled backward from the full boards, on all cores. Each run solves its gam
 | `drop:6x4:4` | 888 million | 3 s | 3.6 GB |
 | `row:5x4:4` | 3.5 billion | 15 s | 14 GB |
 | `drop:4x7:4`, the largest allowed | 4.2 billion | 14 s | 18 GB |
+| A file with 19 cells and different goals | 1.2 billion | 5 s | 9.4 GB |
+| The same with 27 cells and `drop`, near the limit | 2.1 billion | 10 s | 17 GB |
 
 To read the code, start with src/auction.stet and src/threshold.stet, and then ranking, solver and
 advice. `stet doc FILE --code` prints a file without its proofs.
 
 ## What's proved
-These hold for every allowed game, board and number of chips. "Can force" is defined in
-src/perfect_play.stet, by every bid, reply and move, with no mention of thresholds.
+These hold for every allowed game, built in or from a file, and every board and number of chips. "Can
+force" is defined in src/perfect_play.stet, by every bid, reply and move, with no mention of
+thresholds.
 
 - **Chips.** An auction never changes the total number of chips, and none is settled with a bid
   that's more than its bidder holds. The higher bid wins, and ties go as described above.
 - **Thresholds.** With at least a threshold a player can force that result, and with any fewer chips
   they can't. If they're short of the threshold for a win, the opponent can force a draw or better.
   This covers the ranking, the parallel solver and the lookup, and rests on no check at run time.
-- **The solver** stores one entry for each position, and finishes without a panic.
+- **The solver** stores one entry for each position of a built-in game, and at most two for a game
+  from a file. It finishes without a panic.
 - **Advice.** A player who starts with the threshold for a win, and at each turn makes the bid and
   the move that `advise` works out, wins against any legal bids and moves. With the threshold for a
   draw, they don't lose. The match ends within a turn for each empty cell. The sentence that gives
@@ -82,11 +124,15 @@ src/perfect_play.stet, by every bid, reply and move, with no mention of threshol
   any, the middle split is chosen. If there are none, it's true as stated that one chip tips the
   game from X to O, or else that moving chips doesn't change the winner. Without `--purse`, `advise`
   and `play` start from fair purses if the token's holder has any.
-- **Rules.** The legal moves are just the empty cells where a stone wouldn't float. A player has won
-  just when they have K in a straight line, or in Hex a chain that joins their two edges.
+- **Rules.** The legal moves are just the empty cells where a stone wouldn't float. A hole is never
+  a cell, and a stone that drops goes on the lowest empty cell of its column. A player has won just
+  when they have K in a straight line, or in Hex a chain that joins their two edges.
+- **A file's rules.** A player wins just when they hold one of their own sets, or `full` gives them
+  the board. The copies that are found of a shape are all those that fit on the board, and no
+  others. Turning a file's lines into its board and each player's sets is otherwise only tested.
 - **What you type.** At a prompt, the first answer that's a legal bid or move is the one that
   counts, and any legal one can be typed as the advice prints it. A board that's accepted is legal,
-  and has the stones that you typed.
+  has the stones that you typed, and has `_` just at the holes.
 
 The proofs assume that memory doesn't run out, and that Stet's own libraries are right. They don't
 show that SHA-256 hides a bid or that the random bytes are unpredictable. Nor is the computer's bid
@@ -96,6 +142,7 @@ it.
 ## What's only tested
 - Reading the options and the game's name, that every legal board is accepted, trimming a typed
   line, and the exit codes. It's proved that no command line is refused once solving has begun.
+- Reading a game file, its refusals and their line numbers, and that a set is counted once.
 - Drawing the board, and the rest of the wording: the tables, verdicts, purses and prices. On small
   games, the printed thresholds and verdicts are compared with a search of every purse, bid and
   move, and the printed plan is followed for both players.
