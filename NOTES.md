@@ -1,7 +1,12 @@
 # Notes
 
 ## Open questions
-None.
+- The ticket for `--round` asks for the nearest multiple, but that can be more than the purse holds
+  (rule 2), or give away a win or a draw that could be forced (rules 3 and 9). The rules are kept, so
+  the bid is then the multiple on the other side, or isn't round at all. Is that what's wanted, or
+  should the bid be round even if it loses?
+- A token's holder could sometimes make a round bid safe by adding a star. The ticket only says that a
+  star carries over, so none is added. Should it be?
 
 ## Rules that must always hold
 1. The total number of chips never changes.
@@ -16,6 +21,8 @@ None.
 8. No stone goes on a hole.
 9. Rules 3 and 4 hold for both sides, however unlike their goals, and the computer gets all that it
    can force.
+10. Rules 2, 3 and 9 hold with any `--round`, which changes no threshold, verdict or starting purse.
+    With `--round 1`, every answer is the same as without it.
 
 ## Other rules
 - In every game a move adds a stone. Games whose positions can repeat are left out.
@@ -27,7 +34,12 @@ None.
 - A side has at most 9 cells. A built-in game has at most 2^32 positions, and one from a file 2^31.
   There are at most 65,534 chips, so that a threshold fits in two bytes.
 - A game that's too large for the machine isn't refused, and runs out of memory.
-- The computer's bid needn't be hard to guess: `advise` for its side gives it.
+- The computer's bid needn't be hard to guess: `advise` for its side, with the same `--round`, gives it.
+- `--round N` gives the multiple of N that's nearest to the unrounded bid, and the lower one in a tie,
+  of those that the player holds and that keep what they can force. If there's none, the bid stays
+  unrounded, and the wording doesn't point that out. Rounding never adds or drops a star.
+- A player with no safe bid has nothing to keep, and gets the nearest multiple that they hold.
+- `--round` may be more than `--chips`. Zero is then the only multiple that can be bid.
 - `--purse` alone doesn't move the token, which stays with its holder in the fair purses.
 - A threshold for a draw guarantees a draw or better. One that no purse reaches is shown as "never".
 - If several splits are fair, the middle one is given, counting the token as half a chip.
