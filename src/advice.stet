@@ -5,6 +5,7 @@ import ./auction { Bid, Purses, Sale }
 import ./game { Cell, Outcome, Position, a_game_in_play_has_room, a_move_fills_one_cell }
 import ./perfect_play { Goal }
 import ./player { Player }
+import ./rounding { Round }
 import ./solver { Solution }
 import ./threshold { Stakes, Threshold, already_won, out_of_reach }
 
@@ -126,11 +127,11 @@ pub fn Plan.move_after(self, purses: Purses, sale: Sale) -> Cell {
   if sale.purses.token == purses.token { @move } else { @move_if_token_spent }
 }
 
-pub fn best_plan(solution: Solution, state: State, player: Player) -> Plan {
+pub fn best_plan(solution: Solution, state: State, player: Player, round: Round) -> Plan {
   proved require state.is_in_play(solution)
   claim never panics
   claim terminates
-  claim result.bid == best_bid(solution, state, player)
+  claim result.bid == best_bid(solution, state, player, round)
 
   // However the bid wins, the plan has the best move for the purses that the auction really leaves.
   claim every reply: Bid {
@@ -143,7 +144,7 @@ pub fn best_plan(solution: Solution, state: State, player: Player) -> Plan {
     }
   }
 
-  bid = best_bid(solution, state, player)
+  bid = best_bid(solution, state, player, round)
   move = move_after_paying(solution, state, player, bid, state.purses.token)
   if not bid.offers_token { return Plan { bid, move, move_if_token_spent: move } }
   move_if_token_spent = move_after_paying(solution, state, player, bid, player.opponent())
@@ -163,8 +164,8 @@ fn move_after_paying(
   best_move(solution, State { ..state, purses }, player)
 }
 
-// Returns a bid that keeps the player's prospect, whatever the reply.
-pub fn best_bid(solution: Solution, state: State, player: Player) -> Bid {
+// Returns a bid that keeps the player's prospect, whatever the reply, and is round if it can be.
+pub fn best_bid(solution: Solution, state: State, player: Player, round: Round) -> Bid {
   proved require state.is_in_play(solution)
   claim never panics
   claim terminates
@@ -179,8 +180,20 @@ pub fn best_bid(solution: Solution, state: State, player: Player) -> Bid {
     }
   }
 
+  stakes = stakes_at(solution, state.position, player, best_goal(solution, state, player))
+  rounding.round_bid(stakes, state.purses, player, unrounded_bid(solution, state, player), round)
+}
+
+// A player who is lost still plays for a draw.
+fn best_goal(solution: Solution, state: State, player: Player) -> Goal {
+  if prospect(solution, state, player) == :win { :win } else { :draw }
+}
+
+fn unrounded_bid(solution: Solution, state: State, player: Player) -> Bid {
+  proved require state.is_in_play(solution)
+
   (position, purses) = (state.position, state.purses)
-  goal: Goal = if prospect(solution, state, player) == :win { :win } else { :draw }
+  goal = best_goal(solution, state, player)
   stakes = stakes_at(solution, position, player, goal)
 
   // At half the gap between the stakes, winning the auction is as good as losing it. But a move

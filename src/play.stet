@@ -135,7 +135,10 @@ fn hold_auction(solution: Solution, state: State, person: Player, edit input: io
   // The computer seals one bid, before the person is asked for theirs, and that's the bid it makes.
   // It depends on nothing but the board and the purses, even if the person has typed ahead.
   claim seal.calls.size <= 1
-  claim before seal(bid) { bid == advice.best_bid(solution, state, person.opponent()) }
+  claim before seal(bid) {
+    bid == advice.best_bid(solution, state, person.opponent(), round: 1)
+  }
+
   claim before ask_bid(_, _, _) { seal returned _ }
   claim before Purses.settle(_, player, bid, _) { player != person and seal(bid) returned _ }
   claim before Purses.settle(purses, _, _, reply) {
@@ -156,7 +159,7 @@ fn hold_auction(solution: Solution, state: State, person: Player, edit input: io
   claim if succeeds { open_seal returned _ }
 
   computer = person.opponent()
-  bid = advice.best_bid(solution, state, computer)
+  bid = advice.best_bid(solution, state, computer, round: 1)
   secret = seal(bid)
   reply = ask_bid(state.purses, person, edit input)
   sale = state.purses.settle(computer, bid, reply)

@@ -96,7 +96,7 @@ pub fn suggestion(solution: Solution, state: State, player: Player) -> Text {
   proved require state.is_in_play(solution)
 
   // The plan that's put into words is the one that the guarantee is about.
-  claim before plan_text(_, plan) { plan == advice.best_plan(solution, state, player) }
+  claim before plan_text(_, plan) { plan == advice.best_plan(solution, state, player, round: 1) }
 
   verdict = match advice.prospect(solution, state, player) {
     :win => "can force a win"
@@ -109,7 +109,7 @@ pub fn suggestion(solution: Solution, state: State, player: Player) -> Text {
 
     {thresholds_table(solution, state.position)}
     Purses: {purses_text(state.purses)} (* is the token). {player.letter} {verdict}.
-    {plan_text(solution.game, advice.best_plan(solution, state, player))}
+    {plan_text(solution.game, advice.best_plan(solution, state, player, round: 1))}
 
     """
 }

@@ -1,11 +1,12 @@
 import random
 import ./auction { Bid, Purses }
 import ./plain_search { Search }
+import ./rounding { Round }
 
 test "the printed plan keeps the prospect, however the auction is won" {
   game = notation.parse_game("drop:4x3:3")
   solution = solver.solve(game, 7)
-  player = each(Player.all)
+  (player, round) = (each(Player.all), each(1, 3))
   var rng = random.new(1), plans_with_two_moves = 0
   for _ in 0..2000 {
     var position = Position {}
@@ -15,7 +16,10 @@ test "the printed plan keeps the prospect, however the auction is won" {
         purses: Purses.split(7, :x, rng.below(8), Player.all[rng.below(2)]),
       }
 
-      if check_plan(solution, state, player).contains("the token") { plans_with_two_moves += 1 }
+      if check_plan(solution, state, player, round).contains("the token") {
+        plans_with_two_moves += 1
+      }
+
       moves = game.moves(position)
       position = position.with_stone(Player.all[rng.below(2)], moves[rng.below(moves.size)])
     }
@@ -25,11 +29,11 @@ test "the printed plan keeps the prospect, however the auction is won" {
 }
 
 // Follows the printed plan as a reader would, against each reply that loses to it, and returns it.
-fn check_plan(solution: Solution, state: State, player: Player) -> Text {
-  plan = plan_text(solution.game, advice.best_plan(solution, state, player))
+fn check_plan(solution: Solution, state: State, player: Player, round: Round) -> Text {
+  plan = plan_text(solution.game, advice.best_plan(solution, state, player, round))
   words = plan.words().map(word => word.trim_suffix(".").trim_suffix(","))
   bid = notation.parse_bid(words[1]) else panic("the plan starts with its bid")
-  expect bid == advice.best_bid(solution, state, player)
+  expect bid == advice.best_bid(solution, state, player, round)
   cells = words.filter_map(word => notation.parse_move(solution.game, state.position, word))
   for chips in 0..=state.purses.chips(player.opponent()) {
     sale = state.purses.settle(player, bid, Bid { chips })

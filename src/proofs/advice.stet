@@ -7,8 +7,13 @@ pub data Reply { bid: Bid, cell: Cell }
 pub type Interruption = out_of_replies | foul
 
 // Follows the plan that `advise` prints at each turn, as a person would, against these replies.
-pub fn follow_advice(solution: Solution, start: State, player: Player, replies: [Reply]) -> Outcome
-    fails Interruption {
+pub fn follow_advice(
+  solution: Solution,
+  start: State,
+  player: Player,
+  round: Round,
+  replies: [Reply],
+) -> Outcome fails Interruption {
   proved require start.fits(solution)
 
   // With at least the threshold for a win, the match is won. With the one for a draw, it isn't
@@ -27,7 +32,7 @@ pub fn follow_advice(solution: Solution, start: State, player: Player, replies: 
       == solution.game.empty_cells(start.position)
 
     if solution.game.outcome(state.position) is not none { break }
-    state = follow_for_one_turn(solution, state, player, reply) else fail Interruption.foul
+    state = follow_for_one_turn(solution, state, player, round, reply) else fail Interruption.foul
   }
 
   outcome = solution.game.outcome(state.position) else {
@@ -40,7 +45,13 @@ pub fn follow_advice(solution: Solution, start: State, player: Player, replies: 
 }
 
 // Returns none only if the opponent breaks a rule.
-fn follow_for_one_turn(solution: Solution, state: State, player: Player, reply: Reply) -> State? {
+fn follow_for_one_turn(
+  solution: Solution,
+  state: State,
+  player: Player,
+  round: Round,
+  reply: Reply,
+) -> State? {
   spec game = solution.game
   proved require state.is_in_play(solution)
   claim if state.purses.allows(player.opponent(), reply.bid)
@@ -54,7 +65,7 @@ fn follow_for_one_turn(solution: Solution, state: State, player: Player, reply: 
   }
 
   if not state.purses.allows(player.opponent(), reply.bid) { return none }
-  plan = best_plan(solution, state, player)
+  plan = best_plan(solution, state, player, round)
   sale = state.purses.settle(player, plan.bid, reply.bid)
 
   // The bid keeps each goal within reach, and so does the move that follows.
