@@ -11,6 +11,7 @@ import ./notation { NotationError }
 import ./play
 import ./player { Player }
 import ./report
+import ./rounding { Round }
 import ./solver { Solution }
 
 // Solves board games in which every move is auctioned, and the winning bidder pays the loser.
@@ -33,6 +34,7 @@ data Seat {
   side: Player = :x,  // which side is yours
   purse: Chips?,      // how many of the chips are yours (the fair share by default)
   token: Player?,     // who holds the token (as in the fair purses by default)
+  round: Round = 1,   // round the program's bids to multiples of N, where that's safe
 }
 
 Options is cli.Cli { board as "--board ROWS", command as "COMMAND" }
@@ -99,8 +101,10 @@ spec fn is_as_asked(
   solution: Solution,
   state: State,
   side: Player,
+  round: Round,
 ) -> Bool {
   side == seat.side
+    and round == seat.round
     and state.purses.total() == options.chips
     and (seat.token is none or seat.token == state.purses.token)
     and if seat.purse is some(asked) {
@@ -114,13 +118,13 @@ fn run(options: Options) {
   // Solving can take gigabytes, so every mistake in the command line is found before it starts.
   claim if solver.solve called { succeeds or fails play.Abandoned or fails io.Error }
 
-  // Advice and matches are for the side, the chips and the token that were asked for.
-  claim before report.suggestion(solution, state, side) {
-    options.command is :advise(_, seat) and is_as_asked(options, seat, solution, state, side)
+  // Advice and matches are for the side, the chips, the token and the round that were asked for.
+  claim before report.suggestion(solution, state, side, round) {
+    options.command is :advise(_, seat) and is_as_asked(options, seat, solution, state, side, round)
   }
 
-  claim before play.play_match(solution, state, side) {
-    options.command is :play(_, seat) and is_as_asked(options, seat, solution, state, side)
+  claim before play.play_match(solution, state, side, round) {
+    options.command is :play(_, seat) and is_as_asked(options, seat, solution, state, side, round)
   }
 
   match options.command {
@@ -131,11 +135,11 @@ fn run(options: Options) {
     :advise(name, seat) => {
       (solution, position) = solve_from(name, options, seat.purse)
       state = starting_state(solution, position, seat)
-      io.write_stdout(report.suggestion(solution, state, seat.side))
+      io.write_stdout(report.suggestion(solution, state, seat.side, seat.round))
     }
     :play(name, seat) => {
       (solution, position) = solve_from(name, options, seat.purse)
-      play.play_match(solution, starting_state(solution, position, seat), seat.side)
+      play.play_match(solution, starting_state(solution, position, seat), seat.side, seat.round)
     }
   }
 }

@@ -8,6 +8,7 @@ import ./game { Cell, Game, Outcome, Position, a_game_in_play_has_room, a_move_f
 import ./notation { bid_text, board_text, cell_name, purses_text }
 import ./perfect_play { Goal }
 import ./player { Player }
+import ./rounding { Round }
 import ./solver { Solution }
 
 // The input ended before the match did.
@@ -19,7 +20,8 @@ const instructions = """
   The computer bids first, and shows a seal, which is the SHA-256 of what it will reveal.
   """
 
-pub fn play_match(solution: Solution, start: State, person: Player) fails Abandoned | io.Error {
+pub fn play_match(solution: Solution, start: State, person: Player, round: Round)
+    fails Abandoned | io.Error {
   spec computer = person.opponent()
   proved require start.fits(solution)
 
@@ -40,12 +42,15 @@ pub fn play_match(solution: Solution, start: State, person: Player) fails Abando
 
   // The computer doesn't cheat. Each turn starts where the last one ended, and the result that's
   // announced is the one on the last board.
-  claim before play_turn(_, now, player, _) { is_current(now, start) and player == person }
+  claim before play_turn(_, now, player, _, _) { is_current(now, start) and player == person }
   claim before outcome_text(outcome, _) {
     any end: State {
       is_current(end, start) and solution.game.outcome(end.position) == outcome
     }
   }
+
+  // Every turn has the round that was asked for.
+  claim before play_turn(_, _, _, used, _) { used == round }
 
   // The board and the purses that the person sees are the current ones.
   claim before board_text(_, shown) {
@@ -85,7 +90,7 @@ pub fn play_match(solution: Solution, start: State, person: Player) fails Abando
     }
 
     proof a_game_in_play_has_room(game, state.position)
-    state = play_turn(solution, state, person, edit input)
+    state = play_turn(solution, state, person, round, edit input)
   }
 }
 
@@ -94,12 +99,21 @@ spec fn is_current(state: State, start: State) -> Bool {
   if play_turn called { last play_turn returned state } else { state == start }
 }
 
-fn play_turn(solution: Solution, state: State, person: Player, edit input: io.Reader) -> State {
+fn play_turn(
+  solution: Solution,
+  state: State,
+  person: Player,
+  round: Round,
+  edit input: io.Reader,
+) -> State {
   proved require state.is_in_play(solution)
 
   // A turn leaves the purses as its auction did, and adds one stone for that auction's winner. A
   // person who wins gets the cell that they chose.
-  claim before hold_auction(_, held_in, bidder, _) { held_in == state and bidder == person }
+  claim before hold_auction(_, held_in, bidder, used, _) {
+    held_in == state and bidder == person and used == round
+  }
+
   claim before ask_move(game, position, _) { game == solution.game and position == state.position }
   claim if succeeds {
     last hold_auction returned sold and result.purses == sold.purses and any played: Cell {
@@ -110,7 +124,7 @@ fn play_turn(solution: Solution, state: State, person: Player, edit input: io.Re
   }
 
   game = solution.game
-  sale = hold_auction(solution, state, person, edit input)
+  sale = hold_auction(solution, state, person, round, edit input)
   paid = State { ..state, purses: sale.purses }
   cell = if sale.winner == person {
     ask_move(game, state.position, edit input)
@@ -123,7 +137,13 @@ fn play_turn(solution: Solution, state: State, person: Player, edit input: io.Re
   paid.after_move(sale.winner, cell)
 }
 
-fn hold_auction(solution: Solution, state: State, person: Player, edit input: io.Reader) -> Sale {
+fn hold_auction(
+  solution: Solution,
+  state: State,
+  person: Player,
+  round: Round,
+  edit input: io.Reader,
+) -> Sale {
   proved require state.is_in_play(solution)
   claim if succeeds { result.purses.total() == solution.total }
   claim every goal: Goal {
@@ -133,10 +153,10 @@ fn hold_auction(solution: Solution, state: State, person: Player, edit input: io
   }
 
   // The computer seals one bid, before the person is asked for theirs, and that's the bid it makes.
-  // It depends on nothing but the board and the purses, even if the person has typed ahead.
+  // It depends on just the board, the purses and the round, even if the person has typed ahead.
   claim seal.calls.size <= 1
   claim before seal(bid) {
-    bid == advice.best_bid(solution, state, person.opponent(), round: 1)
+    bid == advice.best_bid(solution, state, person.opponent(), round)
   }
 
   claim before ask_bid(_, _, _) { seal returned _ }
@@ -159,7 +179,7 @@ fn hold_auction(solution: Solution, state: State, person: Player, edit input: io
   claim if succeeds { open_seal returned _ }
 
   computer = person.opponent()
-  bid = advice.best_bid(solution, state, computer, round: 1)
+  bid = advice.best_bid(solution, state, computer, round)
   secret = seal(bid)
   reply = ask_bid(state.purses, person, edit input)
   sale = state.purses.settle(computer, bid, reply)

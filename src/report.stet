@@ -6,6 +6,7 @@ import ./game { Game, Position, a_move_fills_one_cell }
 import ./notation { board_text, cell_name, purses_text }
 import ./perfect_play { Goal }
 import ./player { Player }
+import ./rounding { Round }
 import ./solver { Solution }
 
 // The thresholds and the fair purses of a position, and what a head start there would be worth.
@@ -92,11 +93,11 @@ fn head_starts_table(solution: Solution, position: Position) -> Text {
 }
 
 // What a player can force with these purses, and the bid and move that do it.
-pub fn suggestion(solution: Solution, state: State, player: Player) -> Text {
+pub fn suggestion(solution: Solution, state: State, player: Player, round: Round) -> Text {
   proved require state.is_in_play(solution)
 
   // The plan that's put into words is the one that the guarantee is about.
-  claim before plan_text(_, plan) { plan == advice.best_plan(solution, state, player, round: 1) }
+  claim before plan_text(_, plan) { plan == advice.best_plan(solution, state, player, round) }
 
   verdict = match advice.prospect(solution, state, player) {
     :win => "can force a win"
@@ -109,7 +110,7 @@ pub fn suggestion(solution: Solution, state: State, player: Player) -> Text {
 
     {thresholds_table(solution, state.position)}
     Purses: {purses_text(state.purses)} (* is the token). {player.letter} {verdict}.
-    {plan_text(solution.game, advice.best_plan(solution, state, player, round: 1))}
+    {plan_text(solution.game, advice.best_plan(solution, state, player, round))}
 
     """
 }

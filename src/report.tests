@@ -1,7 +1,6 @@
 import random
 import ./auction { Bid, Purses }
 import ./plain_search { Search }
-import ./rounding { Round }
 
 test "the printed plan keeps the prospect, however the auction is won" {
   game = notation.parse_game("drop:4x3:3")
@@ -62,6 +61,7 @@ test "the printed thresholds and verdicts are those that a search of every purse
   (solution, position) = (solver.solve(game, total), notation.parse_position(game, board))
   var wins = Search { game, total, player }
   var draws = Search { game, total, player, accepts_draw: true }
+  round = each(1, 4)
 
   rows = summary(solution, position).lines().map(line => line.words().list().join(" "))
   for goal in ["win", "draw"] {
@@ -81,7 +81,7 @@ test "the printed thresholds and verdicts are those that a search of every purse
       }
 
       state = State { position, purses: Purses.split(total, player, chips, token) }
-      expect suggestion(solution, state, player).contains("{player.letter} {verdict}\nBid ")
+      expect suggestion(solution, state, player, round).contains("{player.letter} {verdict}\nBid ")
     }
   }
 }

@@ -35,6 +35,14 @@ tail -n +4 out | diff - built_in
 printf '0\n0\n0\n0\n' | "$PROGRAM" play hex:4 > out
 expect_line '^The computer wins\.$'
 
+# With round bids, the computer's first bid is the one that its side is advised to make.
+"$PROGRAM" advise hex:4 --chips 65534 --as o --purse 40000 --token x --round 1000 > out
+expect_line '^Bid [0-9]+000\. '
+bid=$(sed -n 's/^Bid \([0-9]*\).*/\1/p' out)
+yes 0 | "$PROGRAM" play hex:4 --chips 65534 --purse 25534 --token x --round 1000 > out
+expect_line "^Your bid \(0 to 25534, .*O bid $bid,"
+expect_line '^The computer wins\.$'
+
 # Each command exits with 1 if nobody reads its output. Descriptor 4 is a pipe with no reader.
 mkfifo pipe
 exec 3<> pipe 4> pipe 3<&-
