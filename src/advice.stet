@@ -5,7 +5,7 @@ import ./auction { Bid, Purses, Sale }
 import ./game { Cell, Outcome, Position, a_game_in_play_has_room, a_move_fills_one_cell }
 import ./perfect_play { Goal }
 import ./player { Player }
-import ./rounding { Round }
+import ./rounding { Round, is_as_near, is_multiple_for }
 import ./solver { Solution }
 import ./threshold { Stakes, Threshold, already_won, out_of_reach }
 
@@ -166,6 +166,7 @@ fn move_after_paying(
 
 // Returns a bid that keeps the player's prospect, whatever the reply, and is round if it can be.
 pub fn best_bid(solution: Solution, state: State, player: Player, round: Round) -> Bid {
+  spec usual = unrounded_bid(solution, state, player)
   proved require state.is_in_play(solution)
   claim never panics
   claim terminates
@@ -180,8 +181,33 @@ pub fn best_bid(solution: Solution, state: State, player: Player, round: Round) 
     }
   }
 
+  // Rounding keeps the star, and only ever moves the bid to a multiple.
+  claim if round == 1 { result == usual }
+  claim result == usual or is_multiple_for(result, usual, round)
+
+  // If any multiple gives nothing away, the bid is the nearest of those, and the lower in a tie.
+  claim every other: Bid {
+    if is_multiple_for(other, usual, round) and gives_nothing_away(solution, state, player, other) {
+      is_multiple_for(result, usual, round) and is_as_near(result, other, usual)
+    }
+  } by {
+    sound_bids_give_nothing_away(solution, state, player, other)
+  }
+
   stakes = stakes_at(solution, state.position, player, best_goal(solution, state, player))
-  rounding.round_bid(stakes, state.purses, player, unrounded_bid(solution, state, player), round)
+  unrounded = unrounded_bid(solution, state, player)
+  bid = rounding.round_bid(stakes, state.purses, player, unrounded, round)
+  proof sound_bids_give_nothing_away(solution, state, player, bid)
+  bid
+}
+
+// The player can make this bid, and it forces whatever they can force.
+spec fn gives_nothing_away(solution: Solution, state: State, player: Player, bid: Bid) -> Bool {
+  state.purses.allows(player, bid) and every goal: Goal {
+    if state.can_force(solution, player, goal) {
+      solution.aim(player, goal).is_forced_by(state.position, state.purses, bid)
+    }
+  }
 }
 
 // A player who is lost still plays for a draw.
@@ -207,14 +233,9 @@ fn unrounded_bid(solution: Solution, state: State, player: Player) -> Bid {
     min(price, unbeatable)
   }
 
-  proof stated_thresholds_are_exact(solution, state, player)
-
   // A player with no safe bid offers what the move is worth, and hopes for a mistake.
-  bid = stakes.safe_bid(purses, player, wanted)
-    else return Bid { chips: min(wanted, purses.chips(player)), offers_token: has_token }
-
-  proof a_safe_bid_is_enough(solution, state, player, bid, goal)
-  bid
+  stakes.safe_bid(purses, player, wanted)
+    else Bid { chips: min(wanted, purses.chips(player)), offers_token: has_token }
 }
 
 fn stakes_at(solution: Solution, position: Position, player: Player, goal: Goal) -> Stakes {

@@ -1,7 +1,7 @@
 // Moves a bid to a round number of chips, as far as that's safe.
 import ./auction { Bid, Purses, max_chips }
 import ./player { Player }
-import ./threshold { Stakes }
+import ./threshold { Stakes, is_safe }
 
 // Round bids are the multiples of this.
 pub type Round = Int where 1 <= it <= max_chips
@@ -9,6 +9,23 @@ pub type Round = Int where 1 <= it <= max_chips
 // Returns the nearest multiple that the player can risk, or else the bid as it is. Safe bids have
 // no gaps between them, so only the multiples on either side need trying.
 pub fn round_bid(stakes: Stakes, purses: Purses, player: Player, bid: Bid, round: Round) -> Bid {
+  proved require stakes.if_lost.fits(purses.total())
+  proved require is_sound(stakes, purses, player, bid)
+
+  // The bid has a star just if the bids that `can_risk` looks up do.
+  proved require if stakes.safe_bid(purses, player, bid.chips) is some(safe) { safe == bid }
+
+  claim is_sound(stakes, purses, player, result)
+  claim result.offers_token == bid.offers_token
+  claim result == bid or result.chips % round == 0
+  claim every other: Bid {
+    if is_multiple_for(other, bid, round) and is_sound(stakes, purses, player, other) {
+      result.chips % round == 0 and is_as_near(result, other, bid)
+    }
+  } by {
+    threshold.every_safe_bid_is_found(stakes, purses, player, other)
+  }
+
   excess = bid.chips % round
   if excess == 0 { return bid }
 
@@ -17,6 +34,23 @@ pub fn round_bid(stakes: Stakes, purses: Purses, player: Player, bid: Bid, round
   if can_risk(stakes, purses, player, nearer) { return Bid { ..bid, chips: nearer } }
   if can_risk(stakes, purses, player, farther) { return Bid { ..bid, chips: farther } }
   bid
+}
+
+// The player can make the bid, and it's safe if any is.
+pub spec fn is_sound(stakes: Stakes, purses: Purses, player: Player, bid: Bid) -> Bool {
+  purses.allows(player, bid)
+    and (stakes.safe_bid(purses, player, 0) is none or is_safe(stakes, purses, player, bid))
+}
+
+// The other bid is round, and has a star just if `usual` has.
+pub spec fn is_multiple_for(other: Bid, usual: Bid, round: Round) -> Bool {
+  other.chips % round == 0 and other.offers_token == usual.offers_token
+}
+
+// The bid is nearer to `usual` than the other one is, or else as near and no higher.
+pub spec fn is_as_near(bid: Bid, other: Bid, usual: Bid) -> Bool {
+  (gap, other_gap) = ((bid.chips - usual.chips).abs(), (other.chips - usual.chips).abs())
+  gap < other_gap or (gap == other_gap and bid.chips <= other.chips)
 }
 
 // A player with no safe bid has nothing to lose, and can risk all that they hold.

@@ -138,6 +138,22 @@ pub proof fn no_bid_is_safe_below(stakes: Stakes, purses: Purses, player: Player
   }
 }
 
+// Asked for the chips of a safe bid, `safe_bid` gives just those, unless it differs about the star.
+pub proof fn every_safe_bid_is_found(stakes: Stakes, purses: Purses, player: Player, bid: Bid) {
+  require stakes.if_lost.fits(purses.total())
+  claim if is_safe(stakes, purses, player, bid) {
+    stakes.safe_bid(purses, player, bid.chips) is some(found)
+      and (found == bid or found.offers_token != bid.offers_token)
+  }
+
+  try_reply(stakes, purses, player, bid, Bid { chips: 0 })
+  try_reply(stakes, purses, player, bid, Bid { chips: bid.chips })
+  try_reply(stakes, purses, player, bid, Bid { chips: bid.chips, offers_token: true })
+  if bid.chips < auction.max_chips {
+    try_reply(stakes, purses, player, bid, Bid { chips: bid.chips + 1 })
+  }
+}
+
 proof fn try_reply(stakes: Stakes, purses: Purses, player: Player, bid: Bid, reply: Bid) {
   claim if is_safe(stakes, purses, player, bid) and purses.allows(player.opponent(), reply) {
     has_enough_after(stakes, purses.settle(player, bid, reply), player)
