@@ -113,11 +113,7 @@ proof fn sound_bids_give_nothing_away(solution: Solution, state: State, player: 
     == gives_nothing_away(solution, state, player, bid)
 
   stated_thresholds_are_exact(solution, state, player)
-  unfold aim.fewest_chips(state.position)
   perfect_play.safe_bids_force_the_goal(aim, state.position, state.purses)
-  if stakes.safe_bid(state.purses, player, 0) is some(safe) {
-    prove stakes.threshold().is_met(state.purses, player)
-  }
 
   if threshold.is_safe(stakes, state.purses, player, bid) {
     a_safe_bid_is_enough(solution, state, player, bid, goal)
