@@ -40,6 +40,19 @@ the chips are shared out as fairly as they can be for that holder.
 In a match, the computer shows the SHA-256 of its bid and some random digits before it asks for
 yours, and reveals them afterward. To check one, run `printf %s 'REVEALED TEXT' | sha256sum`.
 
+## Round bids
+If your chips are in stacks, give `advise` or `play` the option `--round N`, where N is from 1 to
+65,534, and is 1 unless you say. The program then bids the multiple of N that's nearest to its usual
+bid, or the lower of two that are equally near. Zero counts, and a star carries over. So with
+`--round 5`, 8 becomes 10, `8*` becomes `10*` and 2 becomes 0. The move is chosen for that bid.
+
+It never rounds to more than the purse holds, or to a bid that gives away a win or a draw that could
+be forced. It takes the multiple on the other side instead, and if that won't do either, it keeps
+its usual bid. So some bids won't be round, above all when a purse is close to its threshold.
+
+In a match, the computer makes the bid that `advise` gives its side with the same `--round`. Your own
+bids aren't rounded, and the thresholds, verdicts and starting purses stay as they are.
+
 ## A game of your own
 Write the game in a text file, and name it as in `tmp/bidding solve file:maker.txt`.
 
@@ -97,9 +110,9 @@ To read the code, start with src/auction.stet and src/threshold.stet, and then r
 advice. `stet doc FILE --code` prints a file without its proofs.
 
 ## What's proved
-These hold for every allowed game, built in or from a file, and every board and number of chips. "Can
-force" is defined in src/perfect_play.stet, by every bid, reply and move, with no mention of
-thresholds.
+These hold for every allowed game, built in or from a file, and every board, number of chips and
+`--round`. "Can force" is defined in src/perfect_play.stet, by every bid, reply and move, with no
+mention of thresholds.
 
 - **Chips.** An auction never changes the total number of chips, and none is settled with a bid
   that's more than its bidder holds. The higher bid wins, and ties go as described above.
@@ -112,8 +125,12 @@ thresholds.
   the move that `advise` works out, wins against any legal bids and moves. With the threshold for a
   draw, they don't lose. The match ends within a turn for each empty cell. The sentence that gives
   the plan has that bid, with its star, and those moves.
-- **The computer** keeps the same promise in `play`. A match never panics, has at most one auction
-  for each empty cell, and only stops without a result if the input or the output gives out.
+- **Round bids.** Take the multiples of N that the player can bid, with a star just if the usual bid
+  has one, and that force whatever the player can force. The bid is the one nearest to the usual bid,
+  and the lower in a tie. If there's none, or N is 1, it's the usual bid. The advice and the
+  computer's bids both use the N in your options.
+- **The computer** keeps the advice's promise in `play`. A match never panics, has at most one
+  auction for each empty cell, and only stops without a result if the input or the output gives out.
 - **No cheating.** A match starts with the side, chips and token in your options. Each turn leaves
   the purses as its auction did and adds one stone for the winner, on your cell if you won. The
   result that's announced is the one on the last board.
@@ -136,8 +153,8 @@ thresholds.
 
 The proofs assume that memory doesn't run out, and that Stet's own libraries are right. They don't
 show that SHA-256 hides a bid or that the random bytes are unpredictable. Nor is the computer's bid
-hard to guess: it's the one that `advise` gives its side, and the promise holds even if you know
-it.
+hard to guess: it's the one that `advise` gives its side with the same `--round`, and the promise
+holds even if you know it.
 
 ## What's only tested
 - Reading the options and the game's name, that every legal board is accepted, trimming a typed
@@ -147,5 +164,6 @@ it.
   games, the printed thresholds and verdicts are compared with a search of every purse, bid and
   move, and the printed plan is followed for both players.
 - That `--token` moves no more chips than it has to.
+- That `--round` changes nothing that `advise` prints above the line with the bid.
 
 Time and memory were measured by hand.
