@@ -114,21 +114,24 @@ These hold for every allowed game, built in or from a file, and every board, num
 `--round`. "Can force" is defined in src/perfect_play.stet, by every bid, reply and move, with no
 mention of thresholds.
 
+The proofs cover the answers that the program works out. Reading the command line or a game file,
+and printing those answers, are mostly only tested, as the next section lists.
+
 - **Chips.** An auction never changes the total number of chips, and none is settled with a bid
   that's more than its bidder holds. The higher bid wins, and ties go as described above.
 - **Thresholds.** With at least a threshold a player can force that result, and with any fewer chips
   they can't. If they're short of the threshold for a win, the opponent can force a draw or better.
-  This covers the ranking, the parallel solver and the lookup, and rests on no check at run time.
+  This is proved of the solver that really runs, and rests on no check at run time.
 - **The solver** stores one entry for each position of a built-in game, and at most two for a game
   from a file. It finishes without a panic.
 - **Advice.** A player who starts with the threshold for a win, and at each turn makes the bid and
   the move that `advise` works out, wins against any legal bids and moves. With the threshold for a
-  draw, they don't lose. The match ends within a turn for each empty cell. The sentence that gives
-  the plan has that bid, with its star, and those moves.
-- **Round bids.** Take the multiples of N that the player can bid, with a star just if the usual bid
-  has one, and that force whatever the player can force. The bid is the one nearest to the usual bid,
-  and the lower in a tie. If there's none, or N is 1, it's the usual bid. The advice and the
-  computer's bids both use the N in your options.
+  draw, they don't lose. The match ends within a turn for each empty cell. The line that begins
+  with `Bid` has that bid, with its star, and those moves.
+- **Round bids.** With `--round N`, the advice and the computer bid the multiple of N that's nearest
+  to the usual bid, among those that the player can afford and that give away no win or draw they
+  could force. Of two that are equally near, it's the lower. A star is never added or dropped. If no
+  multiple will do, or N is 1, the bid stays as it was.
 - **The computer** keeps the advice's promise in `play`. A match never panics, has at most one
   auction for each empty cell, and only stops without a result if the input or the output gives out.
 - **No cheating.** A match starts with the side, chips and token in your options. Each turn leaves
@@ -137,19 +140,19 @@ mention of thresholds.
 - **The seal.** In each auction the computer seals one bid before it asks for yours, and that's the
   bid it makes and reveals. Until you've bid, the auction shows only its prompts and the SHA-256 of
   that bid with 96 fresh random bits.
-- **Fair purses.** With purses that are called fair, neither player can force a win. If there are
-  any, the middle split is chosen. If there are none, it's true as stated that one chip tips the
-  game from X to O, or else that moving chips doesn't change the winner. Without `--purse`, `advise`
-  and `play` start from fair purses if the token's holder has any.
+- **Fair purses.** With purses that are called fair, neither player can force a win. If several
+  splits are fair, the middle one is chosen. If none is, the program finds a split where one chip
+  tips the game from X to O, or else moving chips doesn't change the winner. Without `--purse`,
+  `advise` and `play` start from fair purses if the token's holder has any.
 - **Rules.** The legal moves are just the empty cells where a stone wouldn't float. A hole is never
   a cell, and a stone that drops goes on the lowest empty cell of its column. A player has won just
   when they have K in a straight line, or in Hex a chain that joins their two edges.
 - **A file's rules.** A player wins just when they hold one of their own sets, or `full` gives them
-  the board. The copies that are found of a shape are all those that fit on the board, and no
-  others. Turning a file's lines into its board and each player's sets is otherwise only tested.
+  the board. The search for a shape finds all its copies that fit on the board, and no others.
 - **What you type.** At a prompt, the first answer that's a legal bid or move is the one that
-  counts, and any legal one can be typed as the advice prints it. A board that's accepted is legal,
-  has the stones that you typed, and has `_` just at the holes.
+  counts, and any legal one can be typed as the advice prints it. A `--board` that's accepted is
+  read as the stones that you typed, with none floating, and with `_` just at the holes.
+- **No wasted wait.** No command line is refused once solving has begun.
 
 The proofs assume that memory doesn't run out, and that Stet's own libraries are right. They don't
 show that SHA-256 hides a bid or that the random bytes are unpredictable. Nor is the computer's bid
@@ -157,9 +160,12 @@ hard to guess: it's the one that `advise` gives its side with the same `--round`
 holds even if you know it.
 
 ## What's only tested
-- Reading the options and the game's name, that every legal board is accepted, trimming a typed
-  line, and the exit codes. It's proved that no command line is refused once solving has begun.
-- Reading a game file, its refusals and their line numbers, and that a set is counted once.
+- Reading the options, the game's name and each line that you type, and the exit codes.
+- That every legal `--board` is accepted, and that the game and the board you gave are the ones that
+  are solved, advised on and played.
+- Turning a game file's lines into its board, its rules and each player's sets. Also its refusals
+  and their line numbers, and that a set is counted once.
+- That a name such as `a2` means the right cell, both in the advice and in a move that you type.
 - Drawing the board, and the rest of the wording: the tables, verdicts, purses and prices. On small
   games, the printed thresholds and verdicts are compared with a search of every purse, bid and
   move, and the printed plan is followed for both players.
