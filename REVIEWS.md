@@ -36,3 +36,38 @@ README.md or NOTES.md gives the first three as deliberate.
    positions, and took 42 MB, or 14 bytes each. With 5 cells in the last column it's 9.4 bytes, and
    with 9 it's 8.2. The 14 bytes come to under 20 MB too much, so it isn't counted as a bug. Should
    the rule allow for it?
+
+## 2027-01-08, of 582651a: no bug found
+
+This looked where the review above didn't: at exact answers in larger games, older versions, a real
+terminal, and files that are hard on the solver. The points above are still open.
+
+### What was tried
+- 697 games with at least 9 cells, up to 60 million positions and 13 to 400 chips, against a
+  separate solver, from empty and part-filled boards. Of those, 516 were random files, run with 1
+  to 16 threads. All the thresholds, head starts, and counts of positions and sets agreed.
+- The same check on part-filled boards of the largest games: `drop:4x7:4`, `drop:8x3:4`,
+  `drop:5x5:4`, `row:5x4:4` and `row:4x5:4`. Four of those have over 2^31 positions. All agreed.
+- 2,500 random runs of `solve`, `advise` and `play` against a build from before `--round`, with and
+  without `--round 1`, and the 1,233 on built-in games against a build from before game files. Only
+  the random seals differed. Five large built-in games also kept their speed and memory.
+- `play` on a terminal, with Ctrl-C, Ctrl-D, an arrow key, a hang-up, a stop and resume, and input
+  that doesn't block. A line of 100 MB, and 500,000 bad answers running.
+- The program piped into itself, a game on standard input, a file's text twice over, and a path and
+  a `--board` that aren't UTF-8.
+- `drop` files with very uneven columns and 1.4 to 2 billion positions. They took 12 to 16 s and 8.1
+  bytes a position, and a board and its mirror image gave X the same threshold for a win.
+
+### For the owner to decide
+1. **A large game with hundreds of thousands of `wins` lines is slow.** Hex on a `drop` board 3 wide
+   and 9 high has 1.1 billion positions. With a line for every path between a player's edges,
+   426,398 in all, it took 97 s. The same game took 10 s with just the 1,414 paths that have no
+   spare cell. "Any 6 cells" on that board, in 296,010 lines, took 92 s. This needs both a generated
+   file and a game near the limit, so it isn't counted as a bug. Should such files be quicker?
+2. **A title's control characters go to the terminal as they are.** With the escape code `ESC [2J`
+   in `name`, `solve` prints the code, which clears the screen. So someone else's game file could
+   hide or fake what's shown. Should they be escaped or refused?
+3. **A stray carriage return can change the game with no warning.** One with no line feed after it
+   counts as a space, though some editors show a new line. So `name Foo`, a carriage return and
+   `drop` give a game called "Foo drop" in which stones don't drop. Windows line ends are fine, and
+   a file with only carriage returns is refused. Should a stray one be refused too?
