@@ -723,3 +723,21 @@ test "the help for advise and play describes --round" with scenarios {
     expect not run_command("solve --help").stdout.contains("--round")
   })
 }
+
+test "a line break that isn't a line feed is refused, and doesn't hide a statement" with scenarios {
+  (command, file, line) = each(
+    ("solve", "name Foo\rdrop\nboard .../.../...\neither shape a1 b1 c1\n", 1),
+    (
+      "advise",
+      "name Maker\r\nboard .../.../...\r\n# O only has to block.\rfull o\r\nx shape a1 b1 c1\r\n",
+      3,
+    ),
+    ("solve", "name Pasted\nboard ../..\n\n# Stones fall.\u{2028}drop\neither shape a1 b1\n", 4),
+  )
+  with_tool(() => {
+    write_file("game.txt", file)
+    expect run_command("{command} file:game.txt") == refusal(
+      "game.txt: line {line}: the line has a stray carriage return or Unicode line break"
+    )
+  })
+}
