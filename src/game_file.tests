@@ -120,3 +120,20 @@ test "any text gives a game or a refusal" (lines: List<List<u8>>) {
   text = lines.map(line => line.map(pick => words[pick % words.size]).join(" ")).join(";")
   _ = read("{each("", "name T;board ../..;x shape ")}{text}") catch _ { return }
 }
+
+const lines_of_each_kind: List<Text> = [
+  "name Mühle", "# Stones fall.", "drop", " \t", "board ../..", "x wins a1 a2", "full o", "#",
+]
+
+test "a file is the game that an editor shows, or is refused at a break that editors disagree on" {
+  (usual, odd) = (each("\n", "\r\n"), each("\r", "\r\r\n", "\r \n", "\u{2028}", "\u{2029}"))
+  (start, odd_line) = (each("", "\u{feff}"), each(0..lines_of_each_kind.size))
+  var plain = copy start, mixed = copy start
+  for index, line in lines_of_each_kind {
+    plain.add("{line}{usual}")
+    mixed.add("{line}{if index == odd_line { odd } else { usual }}")
+  }
+
+  expect parse(plain) == read("name Mühle;drop;board ../..;x wins a1 a2;full o")
+  expect parse(mixed) fails FileError(error) and error.line == odd_line + 1
+}
