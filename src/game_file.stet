@@ -6,6 +6,7 @@ import ./player { Player }
 import ./shape
 
 pub table Problem   | message: Str {
+  stray_break       | "the line has a stray carriage return or Unicode line break"
   unknown_statement | "a statement begins with name, board, drop, full, x, o or either"
   bad_name          | "name needs a title"
   bad_board         | "board needs up to 9 equal rows of up to 9 . or _, with / between them"
@@ -42,10 +43,7 @@ pub fn parse(text: Str) -> Game {
   found = find_board(lines)
   var draft = Draft {}
   for index, line in lines {
-    if line.is_blank() or line.trim().starts_with("#") { continue }
-    draft.add(line.words().list(), found) catch problem {
-      fail FileError { problem, line: index + 1 }
-    }
+    draft.add(line, found) catch problem { fail FileError { problem, line: index + 1 } }
   }
 
   name = draft.name else fail FileError { problem: :lacks_name }
@@ -67,7 +65,18 @@ fn find_board(lines: [Str]) -> Board? {
   parse_board(line.words().list()[1..], drops) catch _ { return none }
 }
 
-fn Draft.add(edit self, words: [Str], board: Board?) {
+// Refuses what an editor might show differently from how it's read, even in a comment.
+fn check_characters(line: Str) {
+  for char in line.chars {
+    if char is '\r' | '\u{2028}' | '\u{2029}' { fail Problem.stray_break }
+  }
+}
+
+fn Draft.add(edit self, line: Str, board: Board?) {
+  check_characters(line)
+  if line.is_blank() or line.trim().starts_with("#") { return }
+
+  words = line.words().list()
   (keyword, rest) = (words[0], words[1..])
   match keyword {
     "x" => return @add_goal([:x], rest, board)

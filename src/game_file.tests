@@ -35,7 +35,7 @@ test "order, comments, extra spaces and Windows line ends don't matter" {
   game = read("name Game #2 of é;board ../._;drop;x wins a1 a2;full o")
   expect custom_of(game).name == "Game #2 of é" and game.board.drops
   expect read(
-    "\u{feff} full  o\r;\r; \t;x\twins A2  a1 \r;#drop; # name X;board ../._ \r; name  Game  #2 of é \r; drop \r"
+    "\u{feff} full  o\r;\r; \t;x\twins A2  a1 \r;#drop; # name X;board ../._ \r; name  Game  #2 of é \r; drop \r;"
   ) == game
 }
 
@@ -136,4 +136,11 @@ test "a file is the game that an editor shows, or is refused at a break that edi
 
   expect parse(plain) == read("name Mühle;drop;board ../..;x wins a1 a2;full o")
   expect parse(mixed) fails FileError(error) and error.line == odd_line + 1
+}
+
+test "a carriage return at the very end has no line feed after it" {
+  expect read("name T;board .;{each("", "drop ")}\r") fails FileError {
+    problem: :stray_break,
+    line: 3,
+  }
 }
