@@ -741,3 +741,41 @@ test "a line break that isn't a line feed is refused, and doesn't hide a stateme
     )
   })
 }
+
+test "a control character is refused without being printed" with scenarios {
+  with_tool(() => {
+    write_file("game.txt", "board ../..\nname Clear\u{1b}[2J\neither shape a1 b1\n")
+    expect run_command("{each("solve", "advise", "play")} file:game.txt")
+      == refusal("game.txt: line 2: the line has a control character")
+  })
+}
+
+test "a title may have a tab, and letters from any language" with scenarios {
+  expected = """
+    Kleine Mühle
+    Solved 49 positions for 10 chips.
+    Winning sets: X 2, O 2.
+
+      2  . .
+      1  . .
+         a b
+
+    Fewest chips   with the token  without it
+    for X to win                7           7
+    for X to draw               4           4
+    for O to win                7           7
+    for O to draw               4           4
+
+    Fair purses: X 5*, O 5 (* is the token). Neither player can force a win.
+
+    Given a free X on  the fairest purses are
+                   a1  X 4, O 6*
+                   b1  X 4, O 6*
+
+    """
+
+  with_tool(() => {
+    write_file("game.txt", "name Kleine\tMühle\r\ndrop\r\nboard ../..\r\neither shape a1 b2\r\n")
+    expect run_command("solve file:game.txt --chips 10") == CommandResult { stdout: expected }
+  })
+}
