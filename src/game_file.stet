@@ -7,6 +7,7 @@ import ./shape
 
 pub table Problem   | message: Str {
   stray_break       | "the line has a stray carriage return or Unicode line break"
+  control_character | "the line has a control character"
   unknown_statement | "a statement begins with name, board, drop, full, x, o or either"
   bad_name          | "name needs a title"
   bad_board         | "board needs up to 9 equal rows of up to 9 . or _, with / between them"

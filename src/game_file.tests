@@ -144,3 +144,24 @@ test "a carriage return at the very end has no line feed after it" {
     line: 3,
   }
 }
+
+test "a character is refused just if it's hidden, in a title, a comment or a line of its own" {
+  for code in 0..0x2100 {
+    if code == 0x0a { continue }
+    char = Char.of(u32(code)) else panic("the surrogates come later")
+    is_hidden = (code < 0x20 and code != 0x09) or 0x7f <= code <= 0x9f or code is 0x2028 | 0x2029
+    for line in ["name A{char}B", "# {char} ", "{char} ", "drop{char} "] {
+      var problem: Problem? = none
+      _ = parse("board .\n{line}\nname T") catch error {
+        if error.line == 2 { problem = error.problem }
+      }
+
+      expect (problem is some(:stray_break | :control_character)) == is_hidden
+    }
+  }
+}
+
+test "a title that's accepted is printed with no control character" (title: Text) {
+  game = parse("board .\nname {title}") catch _ { return }
+  expect notation.game_title(game).chars.all(char => 0x20 <= Int(char) < 0x7f or Int(char) >= 0xa0)
+}
