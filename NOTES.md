@@ -23,6 +23,7 @@
    can force.
 10. Rules 2, 3 and 9 hold with any `--round`, which changes no threshold, verdict or starting purse.
     With `--round 1`, every answer is the same as without it.
+11. Nothing in a game file puts a control character on my terminal.
 
 ## Other rules
 - In every game a move adds a stone. Games whose positions can repeat are left out.

@@ -86,8 +86,9 @@ however they're spread. With `drop`, each column of n cells multiplies them by 2
 A file with a mistake is refused with exit code 2 and the number of its first bad line. That includes
 a set with no cells or with a cell twice, a `wins` cell that's a hole or off the board, and a shape
 that fits nowhere. Lines are counted by their line feeds. Any line is bad, even a comment or a blank
-one, if it has a carriage return with no line feed right after it, or a Unicode line or paragraph
-separator (U+2028, U+2029).
+one, if it has a carriage return with no line feed right after it, a Unicode line or paragraph
+separator (U+2028, U+2029), or a control character other than a tab (U+0000 to U+001F, U+007F to
+U+009F).
 
 ## How it works
 An extra chip never hurts, so a position needs only the fewest chips with which X wins: one 16-bit

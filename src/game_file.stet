@@ -1,6 +1,6 @@
 // Reads a game from the text of a file, which has a statement on each line.
 import ./board { Board, Place, Side }
-import ./custom { Custom }
+import ./custom { Custom, is_control }
 import ./game { Game, Stones, max_custom_positions, stone_at }
 import ./player { Player }
 import ./shape
@@ -52,7 +52,7 @@ pub fn parse(text: Str) -> Game {
   if board.has_more_positions_than(max_custom_positions) { fail FileError { problem: :too_large } }
 
   Game.custom(board, Custom {
-    name,
+    name,  // allow(slow-guard): the title is checked just once.
     x_sets: winning_sets(board, draft.goals, :x),
     o_sets: winning_sets(board, draft.goals, :o),
     full_winner: draft.full_winner,
@@ -66,10 +66,11 @@ fn find_board(lines: [Str]) -> Board? {
   parse_board(line.words().list()[1..], drops) catch _ { return none }
 }
 
-// Refuses what an editor might show differently from how it's read, even in a comment.
+// Refuses what an editor or a terminal might not show as it's read, even in a comment.
 fn check_characters(line: Str) {
   for char in line.chars {
     if char is '\r' | '\u{2028}' | '\u{2029}' { fail Problem.stray_break }
+    if is_control(char) and char != '\t' { fail Problem.control_character }
   }
 }
 
