@@ -1,6 +1,7 @@
 import codec
 import random
 import sha256
+import unix { FakeProcess, Process }
 import server/scenarios { CommandResult, becomes_true, run_command, start_command, write_file }
 
 fn with_tool(scene: fn()) { scenarios.run(main, autostart: false, scene) }
@@ -777,5 +778,17 @@ test "a title may have a tab, and letters from any language" with scenarios {
   with_tool(() => {
     write_file("game.txt", "name Kleine\tMühle\r\ndrop\r\nboard ../..\r\neither shape a1 b2\r\n")
     expect run_command("solve file:game.txt --chips 10") == CommandResult { stdout: expected }
+  })
+}
+
+fn ulimit(bytes: Int) -> FakeProcess {
+  FakeProcess { limits: Map.of_pairs([(:memory, (bytes, unix.unlimited))]) }
+}
+
+test "a game that needs more memory than it may have is refused, with both amounts"
+    with scenarios, Process = ulimit(2000 * 1024) {
+  with_tool(() => {
+    expect run_command("{each("solve", "advise", "play")} row:4x3:3")
+      == refusal("the game needs 3 MB of memory, but the limit here is 2 MB")
   })
 }
