@@ -2,6 +2,7 @@
 import cli
 import io
 import system
+import unix { Machine, Process }
 import ./advice { State }
 import ./auction { Chips, Purses }
 import ./fairness
@@ -47,6 +48,16 @@ table UsageError  | message: Str {
 
 // A game file couldn't be read, or has a mistake in it.
 data BadFile { message: Text }
+
+// No game is solved until the limits on memory have been looked up, and it's within all that are
+// known.
+claim before solver.solve(game, _) {
+  needed = solver.bytes_needed(game)
+  last Machine.memory returned machine
+    and last Process.resource_limit(:memory) returned ulimit
+    and (machine is not :ok(found) or needed <= found.total)
+    and (ulimit is not :ok(soft, _) or needed <= soft)
+}
 
 fn load_game(name: cli.Setting) -> Game {
   file = name.setting().after_prefix("file:") else return notation.parse_game(name.text())

@@ -11,6 +11,7 @@ import ./ranking { Move, Ranking, Region, each_move_is_in_one_region, only_the_l
 import ./threshold { Stakes, Threshold, already_won, out_of_reach }
 
 const blocks_per_task = 32
+const bytes_per_threshold = 4
 
 pub type Solution {
   pub readonly game: Game,
@@ -32,6 +33,18 @@ type Table { total: Chips, ranking: Ranking, thresholds: List<Threshold> }
 
 spec fn Table.is_for(self, game: Game, total: Chips) -> Bool {
   @ranking.inner.game == game and @total == total
+}
+
+// The size of a game's tables. Solving it takes a little more.
+pub fn bytes_needed(game: Game) -> Int {
+  claim if game.rules is :built_in(_) { result == 4 * game.board.positions() }
+  claim if game.rules is :custom(custom) {
+    has_one_goal = custom.x_sets == custom.o_sets and custom.full_winner is none
+    result == (if has_one_goal { 4 } else { 8 }) * game.board.positions()
+  }
+
+  tables = if game.mirror() == game { 1 } else { 2 }
+  tables * bytes_per_threshold * game.position_count()
 }
 
 pub fn solve(game: Game, total: Chips) -> Solution {
