@@ -34,7 +34,9 @@
   and gives a split that one chip would tip.
 - A side has at most 9 cells. A built-in game has at most 2^32 positions, and one from a file 2^31.
   There are at most 65,534 chips, so that a threshold fits in two bytes.
-- A game that's too large for the machine isn't refused, and runs out of memory.
+- A refusal for memory comes after every other. Its amounts are in MB of a million bytes, with the
+  need rounded up and the limit down. Swap doesn't count, and of `ulimit -v` it's the soft limit.
+- A file's players have different goals if their winning sets differ, or if it has `full`.
 - The computer's bid needn't be hard to guess: `advise` for its side, with the same `--round`, gives it.
 - `--round N` gives the multiple of N that's nearest to the unrounded bid, and the lower one in a tie,
   of those that the player holds and that keep what they can force. If there's none, the bid stays
@@ -60,5 +62,6 @@
 - Of a file's faults, a bad line is reported first, then a missing `name` or `board`, and then too
   many positions. Sets are held against the first `board`, even if it's too large to solve.
 - A winning set counts in `Winning sets` even if it contains another.
-- The exit code is 2 for a bad command line or game file, 1 if the input ends or fails during a match
-  or the output fails, 102 if the system refuses the memory, and otherwise 0, whoever wins.
+- The exit code is 2 for a bad command line or game file or too little memory, 1 if the input ends or
+  fails during a match or the output fails, 102 if the system refuses memory to a game that passed
+  the check, and otherwise 0, whoever wins.

@@ -109,6 +109,12 @@ with the goals swapped. That makes about 8 bytes a position in place of 4. Holes
 | A file with 19 cells and different goals | 1.2 billion | 5 s | 9.4 GB |
 | The same with 27 cells and `drop`, near the limit | 2.1 billion | 10 s | 17 GB |
 
+A game is counted as needing 4 bytes a position, or 8 if its file gives the players different goals.
+If that's more than the machine's total memory, a container's limit or `ulimit -v`, it's refused
+before solving, with exit code 2 and both amounts. A limit that can't be learned is ignored. **A game
+that passes may still run out of memory,** since solving takes a little more than that, other
+programs use some too, and `ulimit -v` also counts addresses that are only reserved.
+
 To read the code, start with src/auction.stet and src/threshold.stet, and then ranking, solver and
 advice. `stet doc FILE --code` prints a file without its proofs.
 

@@ -8,6 +8,7 @@ import ./auction { Chips, Purses }
 import ./fairness
 import ./game { Game, GameError, Position }
 import ./game_file
+import ./memory
 import ./notation { NotationError }
 import ./play
 import ./player { Player }
@@ -76,6 +77,9 @@ fn solve_from(name: cli.Setting, options: Options, purse: Chips? = none) -> (Sol
   claim if succeeds { result.0.total == options.chips }
   claim if succeeds and purse is some(asked) { asked <= options.chips }
 
+  // Every other refusal comes before the one for memory.
+  claim if memory.check_room called { succeeds or fails memory.Shortage }
+
   game = load_game(name)
   position = if options.board is some(rows) {
     notation.parse_position(game, rows)
@@ -85,6 +89,7 @@ fn solve_from(name: cli.Setting, options: Options, purse: Chips? = none) -> (Sol
 
   if game.outcome(position) is not none { fail UsageError.game_over }
   if purse is some(chips) and chips > options.chips { fail UsageError.purse_too_large }
+  memory.check_room(solver.bytes_needed(game))
   (solver.solve(game, options.chips), position)
 }
 
@@ -167,6 +172,7 @@ fn main() -> u8 {
       NotationError(error) => report_error(2, error.message)
       BadFile(error) => report_error(2, error.message)
       UsageError(error) => report_error(2, error.message)
+      memory.Shortage(shortage) => report_error(2, shortage.message())
       play.Abandoned(_) => report_error(1, "the input ended before the match did")
       io.Error(error) => report_error(1, "{error}")
     }
