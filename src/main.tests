@@ -827,3 +827,30 @@ test "every other refusal comes before the one for memory" with scenarios, Proce
     expect run_command(command) == refusal(message)
   })
 }
+
+test "--round adds a star if that's what makes a multiple safe" with scenarios {
+  expected = """
+      3  . . X
+      2  . O .
+      1  . X .
+         a b c
+
+    Fewest chips   with the token  without it
+    for X to win               15          16
+    for X to draw              13          14
+    for O to win               17          18
+    for O to draw              15          16
+
+    Purses: X 13*, O 17 (* is the token). X can force a draw, but not a win.
+    Bid 5*. If that wins the auction, play a3.
+
+    """
+
+  with_tool(() => {
+    expect run_command("advise tictactoe --purse 53 --token x --round 5").stdout
+      .ends_with("X can force a win.\nBid 15*. If that wins the auction, play b2.\n")
+    expect run_command(
+      "advise tictactoe --chips 30 --board ..x/.o./.x. --purse 13 --token x --round 5"
+    ) == CommandResult { stdout: expected }
+  })
+}
