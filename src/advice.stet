@@ -194,6 +194,15 @@ pub fn best_bid(solution: Solution, state: State, player: Player, round: Round) 
     sound_bids_give_nothing_away(solution, state, player, other)
   }
 
+  // The bid is round whenever a round one would give nothing away, with a star or without.
+  claim every other: Bid {
+    if other.chips % round == 0 and gives_nothing_away(solution, state, player, other) {
+      result.chips % round == 0
+    }
+  } by {
+    sound_bids_give_nothing_away(solution, state, player, other)
+  }
+
   stakes = stakes_at(solution, state.position, player, best_goal(solution, state, player))
   unrounded = unrounded_bid(solution, state, player)
   bid = rounding.round_bid(stakes, state.purses, player, unrounded, round)

@@ -115,15 +115,15 @@ test "the bid is the nearest multiple that keeps the prospect, of all that could
     for token in Player.all {
       state = state_of(solution, board, Purses.split(20, player, chips, token))
       usual = best_bid(solution, state, player, round: 1)
-      sound = legal_bids(state.purses, player).filter(
-        bid => bid.offers_token == usual.offers_token
-          and keeps_prospect(solution, state, player, bid)
-      )
+      sound =
+        legal_bids(state.purses, player).filter(bid => keeps_prospect(solution, state, player, bid))
 
+      // Any multiple with the usual bid's star comes before those with the star changed.
       for round in 1..=21 {
-        nearest = sound
-          .filter(bid => bid.chips % round == 0)
-          .min_by(bid => ((bid.chips - usual.chips).abs(), bid.chips))
+        nearest = sound.filter(bid => bid.chips % round == 0).min_by(bid => {
+          (bid.offers_token != usual.offers_token, (bid.chips - usual.chips).abs(), bid.chips)
+        })
+
         expect best_bid(solution, state, player, round) == (nearest else usual)
       }
     }
