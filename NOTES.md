@@ -1,12 +1,7 @@
 # Notes
 
 ## Open questions
-- The ticket for `--round` asks for the nearest multiple, but that can be more than the purse holds
-  (rule 2), or give away a win or a draw that could be forced (rules 3 and 9). The rules are kept, so
-  the bid is then the multiple on the other side, or isn't round at all. Is that what's wanted, or
-  should the bid be round even if it loses?
-- A token's holder could sometimes make a round bid safe by adding a star. The ticket only says that a
-  star carries over, so none is added. Should it be?
+None.
 
 ## Rules that must always hold
 1. The total number of chips never changes.
@@ -39,8 +34,8 @@
 - A file's players have different goals if their winning sets differ, or if it has `full`.
 - The computer's bid needn't be hard to guess: `advise` for its side, with the same `--round`, gives it.
 - `--round N` gives the multiple of N that's nearest to the unrounded bid, and the lower one in a tie,
-  of those that the player holds and that keep what they can force. If there's none, the bid stays
-  unrounded, and the wording doesn't point that out. Rounding never adds or drops a star.
+  of those that the player holds and that keep what they can force. If there's none, the token's
+  holder tries the same with the star changed, and failing that the bid stays unrounded.
 - A player with no safe bid has nothing to keep, and gets the nearest multiple that they hold.
 - `--round` may be more than `--chips`. Zero is then the only multiple that can be bid.
 - `--purse` alone doesn't move the token, which stays with its holder in the fair purses.

@@ -47,8 +47,10 @@ bid, or the lower of two that are equally near. Zero counts, and a star carries 
 `--round 5`, 8 becomes 10, `8*` becomes `10*` and 2 becomes 0. The move is chosen for that bid.
 
 It never rounds to more than the purse holds, or to a bid that gives away a win or a draw that could
-be forced. It takes the multiple on the other side instead, and if that won't do either, it keeps
-its usual bid. So some bids won't be round, above all when a purse is close to its threshold.
+be forced. It takes the multiple on the other side instead. If that won't do either, the token's
+holder takes the nearest multiple that's safe with the star changed, so 16 may become `15*`. Failing
+that, it keeps its usual bid. So some bids won't be round, above all when a purse is close to its
+threshold.
 
 In a match, the computer makes the bid that `advise` gives its side with the same `--round`. Your own
 bids aren't rounded, and the thresholds, verdicts and starting purses stay as they are.
@@ -139,8 +141,8 @@ and printing those answers, are mostly only tested, as the next section lists.
   with `Bid` has that bid, with its star, and those moves.
 - **Round bids.** With `--round N`, the advice and the computer bid the multiple of N that's nearest
   to the usual bid, among those that the player can afford and that give away no win or draw they
-  could force. Of two that are equally near, it's the lower. A star is never added or dropped. If no
-  multiple will do, or N is 1, the bid stays as it was.
+  could force. Of two that are equally near, it's the lower. The star is changed only if no multiple
+  will do otherwise. If none will do either way, or the bid is already round, it stays as it was.
 - **The computer** keeps the advice's promise in `play`. A match never panics, has at most one
   auction for each empty cell, and only stops without a result if the input or the output gives out.
 - **No cheating.** A match starts with the side, chips and token in your options. Each turn leaves

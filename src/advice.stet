@@ -5,7 +5,7 @@ import ./auction { Bid, Purses, Sale }
 import ./game { Cell, Outcome, Position, a_game_in_play_has_room, a_move_fills_one_cell }
 import ./perfect_play { Goal }
 import ./player { Player }
-import ./rounding { Round, is_as_near, is_multiple_for }
+import ./rounding { Round, is_preferred }
 import ./solver { Solution }
 import ./threshold { Stakes, Threshold, already_won, out_of_reach }
 
@@ -181,23 +181,15 @@ pub fn best_bid(solution: Solution, state: State, player: Player, round: Round) 
     }
   }
 
-  // Rounding keeps the star, and only ever moves the bid to a multiple.
-  claim if round == 1 { result == usual }
-  claim result == usual or is_multiple_for(result, usual, round)
+  // Rounding only ever moves the bid to a multiple, and leaves one that's round as it is.
+  claim if round == 1 or usual.chips % round == 0 { result == usual }
+  claim result == usual or result.chips % round == 0
 
-  // If any multiple gives nothing away, the bid is the nearest of those, and the lower in a tie.
-  claim every other: Bid {
-    if is_multiple_for(other, usual, round) and gives_nothing_away(solution, state, player, other) {
-      is_multiple_for(result, usual, round) and is_as_near(result, other, usual)
-    }
-  } by {
-    sound_bids_give_nothing_away(solution, state, player, other)
-  }
-
-  // The bid is round whenever a round one would give nothing away, with a star or without.
+  // The bid is round whenever a round one would give nothing away, with a star or without. It keeps
+  // the usual star if it can, and is then the nearest of those, and the lower in a tie.
   claim every other: Bid {
     if other.chips % round == 0 and gives_nothing_away(solution, state, player, other) {
-      result.chips % round == 0
+      result.chips % round == 0 and is_preferred(result, other, usual)
     }
   } by {
     sound_bids_give_nothing_away(solution, state, player, other)

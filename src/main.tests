@@ -854,3 +854,16 @@ test "--round adds a star if that's what makes a multiple safe" with scenarios {
     ) == CommandResult { stdout: expected }
   })
 }
+
+test "the computer adds a star as advise does, and pays the token for a tie" with scenarios {
+  with_tool(() => {
+    played = run_command("play tictactoe --as o --purse 47 --token x --round 5", input: "15\n")
+    expect dialogue(played.stdout)[..5] == [
+      "Purses: X 53*, O 47",
+      "Your bid (0 to 47): X bid 15*",
+      "X wins the tie, and pays 15 chips and the token.",
+      "X plays b2.",
+      "Purses: X 38, O 62*",
+    ]
+  })
+}

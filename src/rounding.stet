@@ -6,8 +6,9 @@ import ./threshold { Stakes, is_safe }
 // Round bids are the multiples of this.
 pub type Round = Int where 1 <= it <= max_chips
 
-// Returns the nearest multiple that the player can risk, or else the bid as it is. Safe bids have
-// no gaps between them, so only the multiples on either side need trying.
+// Returns the nearest multiple that the player can risk, with its star changed if it has to be, or
+// else the bid as it is. Safe bids have no gaps between them, so only the multiples on either side
+// need trying.
 pub fn round_bid(stakes: Stakes, purses: Purses, player: Player, bid: Bid, round: Round) -> Bid {
   proved require stakes.if_lost.fits(purses.total())
   proved require is_sound(stakes, purses, player, bid)
@@ -16,11 +17,10 @@ pub fn round_bid(stakes: Stakes, purses: Purses, player: Player, bid: Bid, round
   proved require if stakes.safe_bid(purses, player, bid.chips) is some(safe) { safe == bid }
 
   claim is_sound(stakes, purses, player, result)
-  claim result.offers_token == bid.offers_token
   claim result == bid or result.chips % round == 0
   claim every other: Bid {
-    if is_multiple_for(other, bid, round) and is_sound(stakes, purses, player, other) {
-      result.chips % round == 0 and is_as_near(result, other, bid)
+    if other.chips % round == 0 and is_sound(stakes, purses, player, other) {
+      result.chips % round == 0 and is_preferred(result, other, bid)
     }
   } by {
     threshold.every_safe_bid_is_found(stakes, purses, player, other)
@@ -33,7 +33,11 @@ pub fn round_bid(stakes: Stakes, purses: Purses, player: Player, bid: Bid, round
   (nearer, farther) = if 2 * excess <= round { (below, above) } else { (above, below) }
   if can_risk(stakes, purses, player, nearer) { return Bid { ..bid, chips: nearer } }
   if can_risk(stakes, purses, player, farther) { return Bid { ..bid, chips: farther } }
-  bid
+
+  // Only adding a star can help, since the bid has one just if no plain bid is safe. And a star
+  // only allows a lower bid, never a higher one.
+  starred = Bid { chips: below, offers_token: true }
+  if stakes.safe_starred_bid(purses, player, wanted: below) == starred { starred } else { bid }
 }
 
 // The player can make the bid, and it's safe if any is.
@@ -42,13 +46,10 @@ pub spec fn is_sound(stakes: Stakes, purses: Purses, player: Player, bid: Bid) -
     and (stakes.safe_bid(purses, player, 0) is none or is_safe(stakes, purses, player, bid))
 }
 
-// The other bid is round, and has a star just if `usual` has.
-pub spec fn is_multiple_for(other: Bid, usual: Bid, round: Round) -> Bool {
-  other.chips % round == 0 and other.offers_token == usual.offers_token
-}
-
-// The bid is nearer to `usual` than the other one is, or else as near and no higher.
-pub spec fn is_as_near(bid: Bid, other: Bid, usual: Bid) -> Bool {
+// A bid with the usual bid's star comes before one with the star changed. Otherwise the bid has to
+// be nearer to `usual` than the other one is, or else as near and no higher.
+pub spec fn is_preferred(bid: Bid, other: Bid, usual: Bid) -> Bool {
+  if bid.offers_token != other.offers_token { return bid.offers_token == usual.offers_token }
   (gap, other_gap) = ((bid.chips - usual.chips).abs(), (other.chips - usual.chips).abs())
   gap < other_gap or (gap == other_gap and bid.chips <= other.chips)
 }

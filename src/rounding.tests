@@ -38,9 +38,25 @@ test "a multiple that isn't safe gives way to the one on the other side" {
   expect rounded(safe_between(6, 10), 7, round: 5) == 10
 }
 
+test "a star is added only if no plain multiple is safe, even a farther one" {
+  (bid, starred) = (Bid { chips: 6 }, Bid { chips: 5, offers_token: true })
+  expect round_bid(safe_between(6, 9), purses, :x, bid, round: 5) == starred
+  expect round_bid(safe_between(6, 10), purses, :x, bid, round: 5) == Bid { chips: 10 }
+  expect round_bid(safe_between(1, 19), purses, :x, bid, max_chips) == Bid { ..starred, chips: 0 }
+}
+
 test "a bid stays as it is if no multiple is safe" {
-  expect rounded(safe_between(6, 9), 8, round: 5) == 8
-  expect rounded(safe_between(1, 19), 8, round: max_chips) == 8
+  bid = Bid { chips: 8 }
+  expect round_bid(safe_between(7, 9), purses, :x, bid, round: 5) == bid
+  expect round_bid(safe_between(2, 19), purses, :x, bid, round: max_chips) == bid
+}
+
+test "no star is added by a player who lacks the token, or can't spare it" {
+  (stakes, bid) = (safe_between(6, 9), Bid { chips: 8 })
+  expect round_bid(stakes, Purses { ..purses, token: :o }, :x, bid, round: 5) == bid
+
+  needs_token = Stakes { ..stakes, if_won: Threshold { with_token: 10, without_token: 15 } }
+  expect round_bid(needs_token, purses, :x, bid, round: 5) == bid
 }
 
 test "a bid isn't rounded up past the purse, even if it's lost anyway" {

@@ -98,9 +98,18 @@ pub fn Stakes.safe_bid(self, purses: Purses, player: Player, wanted: Int) -> Bid
   }
 
   // A bid of zero never beats another, so it needs no chips to spare.
-  most = max(spare_with, 0)
-  nearest_bid(wanted, short_with, most, false)
-    else nearest_bid(wanted, short_with - 1, min(most, spare_without), true)
+  nearest_bid(wanted, short_with, max(spare_with, 0), false)
+    else @safe_starred_bid(purses, player, wanted)
+}
+
+// The same, but the bid offers the token. That wins a tie, so one chip fewer may do.
+pub fn Stakes.safe_starred_bid(self, purses: Purses, player: Player, wanted: Int) -> Bid? {
+  claim if result is some(bid) { bid.offers_token and is_safe(self, purses, player, bid) }
+
+  if purses.token != player { return none }
+  chips = purses.chips(player)
+  most = min(max(chips - @if_won.with_token, 0), chips - @if_won.without_token)
+  nearest_bid(wanted, @if_lost.with_token - chips - 1, most, true)
 }
 
 inline fn nearest_bid(wanted: Int, least: Int, most: Int, offers_token: Bool) -> Bid? {
@@ -138,12 +147,14 @@ pub proof fn no_bid_is_safe_below(stakes: Stakes, purses: Purses, player: Player
   }
 }
 
-// Asked for the chips of a safe bid, `safe_bid` gives just those, unless it differs about the star.
+// Asked for the chips of a safe bid, `safe_bid` gives that bid, unless it finds one with no star.
+// Then either that one has the same chips, or `safe_starred_bid` gives the bid.
 pub proof fn every_safe_bid_is_found(stakes: Stakes, purses: Purses, player: Player, bid: Bid) {
   require stakes.if_lost.fits(purses.total())
   claim if is_safe(stakes, purses, player, bid) {
     stakes.safe_bid(purses, player, bid.chips) is some(found)
-      and (found == bid or found.offers_token != bid.offers_token)
+      and (found == bid or (bid.offers_token and not found.offers_token))
+      and (found.chips == bid.chips or stakes.safe_starred_bid(purses, player, bid.chips) == bid)
   }
 
   try_reply(stakes, purses, player, bid, Bid { chips: 0 })
