@@ -867,3 +867,62 @@ test "the computer adds a star as advise does, and pays the token for a tie" wit
     ]
   })
 }
+
+test "advise says so when no multiple is safe" with scenarios {
+  expected = """
+      3  X . .
+      2  . X .
+      1  . . O
+         a b c
+
+    Fewest chips   with the token  without it
+    for X to win               14          15
+    for X to draw              13          14
+    for O to win               17          18
+    for O to draw              16          17
+
+    Purses: X 14*, O 16 (* is the token). X can force a win.
+    Bid 7. If that wins the auction, play a1.
+    No multiple of 5 is safe.
+
+    """
+
+  with_tool(() => {
+    expect run_command(
+      "advise tictactoe --chips 30 --board x../.x./..o --purse 14 --token x --round 5"
+    ) == CommandResult { stdout: expected }
+
+    for round in ["10", "65534"] {
+      expect run_command("advise tictactoe --round {round}").stdout
+        .ends_with("Bid 16. If that wins the auction, play b2.\nNo multiple of {round} is safe.\n")
+    }
+  })
+}
+
+test "a round bid needs no explanation, and play gives none" with scenarios {
+  expected = """
+      3  O . X
+      2  . . .
+      1  X O O
+         a b c
+
+    Fewest chips   with the token  without it
+    for X to win               15          16
+    for X to draw              15          16
+    for O to win               15          16
+    for O to draw              15          16
+
+    Purses: X 20*, O 10 (* is the token). X can force a win.
+    Bid 15. If that wins the auction, play b2.
+
+    """
+
+  with_tool(() => {
+    expect run_command(
+      "advise tictactoe --chips 30 --board o.x/.../xoo --purse 20 --token x --round 5"
+    ) == CommandResult { stdout: expected }
+
+    played = run_command("play tictactoe --round 10", input: "0\n")
+    expect played.stdout.contains("O bid 16,") and not played.stdout.contains("multiple")
+  })
+}
