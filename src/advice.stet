@@ -203,7 +203,7 @@ pub fn best_bid(solution: Solution, state: State, player: Player, round: Round) 
 }
 
 // The player can make this bid, and it forces whatever they can force.
-spec fn gives_nothing_away(solution: Solution, state: State, player: Player, bid: Bid) -> Bool {
+pub spec fn gives_nothing_away(solution: Solution, state: State, player: Player, bid: Bid) -> Bool {
   state.purses.allows(player, bid) and every goal: Goal {
     if state.can_force(solution, player, goal) {
       solution.aim(player, goal).is_forced_by(state.position, state.purses, bid)

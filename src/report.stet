@@ -1,6 +1,7 @@
 // Words the solver's answers.
 import unicode
 import ./advice { Plan, State, needed }
+import ./auction { Bid }
 import ./fairness { fairest_split }
 import ./game { Game, Position, a_move_fills_one_cell }
 import ./notation { board_text, cell_name, purses_text }
@@ -98,6 +99,12 @@ pub fn suggestion(solution: Solution, state: State, player: Player, round: Round
 
   // The plan that's put into words is the one that the guarantee is about.
   claim before plan_text(_, plan) { plan == advice.best_plan(solution, state, player, round) }
+
+  // The advice ends by saying that no multiple is safe just when each one, with a star or without,
+  // can't be bid or gives something away.
+  claim result.ends_with(" is safe.\n") == every bid: Bid {
+    if bid.chips % round == 0 { not advice.gives_nothing_away(solution, state, player, bid) }
+  }
 
   verdict = match advice.prospect(solution, state, player) {
     :win => "can force a win"

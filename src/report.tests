@@ -1,5 +1,5 @@
 import random
-import ./auction { Bid, Purses }
+import ./auction { Purses }
 import ./plain_search { Search }
 
 test "the printed plan keeps the prospect, however the auction is won" {
