@@ -19,6 +19,8 @@ None.
 10. Rules 2, 3 and 9 hold with any `--round`, which changes no threshold, verdict or starting purse.
     With `--round 1`, every answer is the same as without it.
 11. Nothing in a game file puts a control character on my terminal.
+12. The advice says that no multiple is safe only when every multiple I could bid, starred or not,
+    gives away something that I could force.
 
 ## Other rules
 - In every game a move adds a stone. Games whose positions can repeat are left out.
@@ -36,7 +38,8 @@ None.
 - `--round N` gives the multiple of N that's nearest to the unrounded bid, and the lower one in a tie,
   of those that the player holds and that keep what they can force. If there's none, the token's
   holder tries the same with the star changed, and failing that the bid stays unrounded.
-- A player with no safe bid has nothing to keep, and gets the nearest multiple that they hold.
+- A player with no safe bid has nothing to keep, and gets the nearest multiple that they hold. So
+  they're never told that no multiple is safe.
 - `--round` may be more than `--chips`. Zero is then the only multiple that can be bid.
 - `--purse` alone doesn't move the token, which stays with its holder in the fair purses.
 - A threshold for a draw guarantees a draw or better. One that no purse reaches is shown as "never".

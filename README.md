@@ -49,8 +49,8 @@ bid, or the lower of two that are equally near. Zero counts, and a star carries 
 It never rounds to more than the purse holds, or to a bid that gives away a win or a draw that could
 be forced. It takes the multiple on the other side instead. If that won't do either, the token's
 holder takes the nearest multiple that's safe with the star changed, so 16 may become `15*`. Failing
-that, it keeps its usual bid. So some bids won't be round, above all when a purse is close to its
-threshold.
+that, it keeps its usual bid, and `advise` adds a last line such as `No multiple of 10 is safe.` So
+some bids won't be round, above all when a purse is close to its threshold.
 
 In a match, the computer makes the bid that `advise` gives its side with the same `--round`. Your own
 bids aren't rounded, and the thresholds, verdicts and starting purses stay as they are.
@@ -143,6 +143,8 @@ and printing those answers, are mostly only tested, as the next section lists.
   to the usual bid, among those that the player can afford and that give away no win or draw they
   could force. Of two that are equally near, it's the lower. The star is changed only if no multiple
   will do otherwise. If none will do either way, or the bid is already round, it stays as it was.
+  The advice ends by saying that no multiple is safe just when every multiple that the player could
+  bid, starred or not, gives something away.
 - **The computer** keeps the advice's promise in `play`. A match never panics, has at most one
   auction for each empty cell, and only stops without a result if the input or the output gives out.
 - **No cheating.** A match starts with the side, chips and token in your options. Each turn leaves

@@ -668,7 +668,7 @@ test "--round never gives away a win, or bids more than the purse" with scenario
   })
 }
 
-test "--round changes only the line with the bid, and --round 1 nothing" with scenarios {
+test "--round changes nothing above the line with the bid, and --round 1 nothing" with scenarios {
   command =
     "advise {each("tictactoe --chips 43", "hex:3 --as o --token o", "drop:3x3:3 --purse 37")}"
   with_tool(() => {

@@ -112,13 +112,15 @@ pub fn suggestion(solution: Solution, state: State, player: Player, round: Round
     :loss => "loses against the best play, so no bid is safe"
   }
 
+  plan = advice.best_plan(solution, state, player, round)
+  remark = if plan.bid.chips % round == 0 { "" } else { "No multiple of {round} is safe.\n" }
   """
     {board_text(solution.game, state.position)}
 
     {thresholds_table(solution, state.position)}
     Purses: {purses_text(state.purses)} (* is the token). {player.letter} {verdict}.
-    {plan_text(solution.game, advice.best_plan(solution, state, player, round))}
-
+    {plan_text(solution.game, plan)}
+    {remark}
     """
 }
 
