@@ -165,3 +165,11 @@ test "a title that's accepted is printed with no control character" (title: Text
   game = parse("board .\nname {title}") catch _ { return }
   expect notation.game_title(game).chars.all(char => 0x20 <= Int(char) < 0x7f or Int(char) >= 0xa0)
 }
+
+test "a hidden character takes its turn among a file's other faults" {
+  hidden = each("\r ", "\u{c}", "\u{85}", "\u{2029}")
+  expect read("pass;# {hidden};name T;board .") fails FileError { line: 1, .. }
+  expect read("x wins b1;# {hidden};name T;board .") fails FileError { line: 1, .. }
+  expect read("board .;# {hidden};pass") fails FileError { line: 2, .. }
+  expect read("x wins a1;board .{hidden}") fails FileError { line: 2, .. }
+}
