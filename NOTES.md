@@ -10,14 +10,15 @@ None.
 4. A threshold is the fewest chips that will do: with one fewer, the other player can stop me.
 5. The computer fixes its bid before it sees mine.
 6. Millions of positions take a few bytes each, however many chips there are. A game from a file
-   takes about 8 at most.
+   takes about 8 at most, which allows a few tens of MB on top.
 7. In a game from a file, a player wins just when they hold one of their own sets, or `full` gives
    them the board.
 8. No stone goes on a hole.
 9. Rules 3 and 4 hold for both sides, however unlike their goals, and the computer gets all that it
    can force.
 10. Rules 2, 3 and 9 hold with any `--round`, which changes no threshold, verdict or starting purse.
-    With `--round 1`, every answer is the same as without it.
+    A bid is never made round at the cost of a win or a draw that could be forced. With `--round 1`,
+    every answer is the same as without it.
 11. Nothing in a game file puts a control character on my terminal.
 12. The advice says that no multiple is safe only when every multiple I could bid, starred or not,
     gives away something that I could force.

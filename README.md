@@ -100,6 +100,8 @@ it's filled backward from the full boards, on all cores. Each run solves its gam
 
 If a file gives the players different goals, O's thresholds come from a second table, for the game
 with the goals swapped. That makes about 8 bytes a position in place of 4. Holes take no room.
+A huge game with hundreds of thousands of winning sets may be slow: one with 1.1 billion positions
+and 426,398 `wins` lines took 97 s.
 
 | Game | Positions | Time on 4 cores | Memory |
 |-|-:|-:|-:|
@@ -166,6 +168,11 @@ and printing those answers, are mostly only tested, as the next section lists.
   counts, and any legal one can be typed as the advice prints it. A `--board` that's accepted is
   read as the stones that you typed, with none floating, and with `_` just at the holes.
 - **No wasted wait.** No command line is refused once solving has begun.
+- **Memory.** No game is solved if its 4 or 8 bytes a position come to more than the total memory or
+  the `ulimit -v` that the system reports. Only such a game is refused for memory, and only once
+  every other check has passed.
+
+That a file's title has no control character is checked on every run, by its type.
 
 The proofs assume that memory doesn't run out, and that Stet's own libraries are right. They don't
 show that SHA-256 hides a bid or that the random bytes are unpredictable. Nor is the computer's bid
@@ -177,7 +184,10 @@ holds even if you know it.
 - That every legal `--board` is accepted, and that the game and the board you gave are the ones that
   are solved, advised on and played.
 - Turning a game file's lines into its board, its rules and each player's sets. Also its refusals
-  and their line numbers, and that a set is counted once.
+  and their line numbers, including those for hidden characters, and that a set is counted once.
+- That the title is the only text from a file that's printed.
+- The amounts in a refusal for memory, on a faked machine. The real `ulimit -v` was tried by hand. A
+  container's limit comes from Stet's library, as part of the total, and hasn't been tried.
 - That a name such as `a2` means the right cell, both in the advice and in a move that you type.
 - Drawing the board, and the rest of the wording: the tables, verdicts, purses and prices. On small
   games, the printed thresholds and verdicts are compared with a search of every purse, bid and

@@ -1,5 +1,8 @@
 # Reviews
 
+The owner has settled all seven points below, in the ticket "Hidden characters, too little memory and
+unrounded bids". README.md and NOTES.md say what holds now.
+
 ## 2027-01-08, of 29b5e28: no bug found
 
 ### What was tried
