@@ -77,7 +77,11 @@ fn solve_from(name: cli.Setting, options: Options, purse: Chips? = none) -> (Sol
   claim if succeeds { result.0.total == options.chips }
   claim if succeeds and purse is some(asked) { asked <= options.chips }
 
-  // Every other refusal comes before the one for memory.
+  // The refusal for memory goes by this game's need, and every other refusal comes before it.
+  claim before memory.check_room(needed) {
+    last load_game returned loaded and needed == solver.bytes_needed(loaded)
+  }
+
   claim if memory.check_room called { succeeds or fails memory.Shortage }
 
   game = load_game(name)
