@@ -3,17 +3,18 @@ import server/scenarios { CommandResult, run_command, write_file }
 import ../main { refusal, with_tool }
 import ../notation { NotationError }
 
+// This is the example in README.md.
+pub const maker_and_breaker = """
+  name Maker and Breaker
+  board .../.../...
+  # X needs a line, and O only has to stop that.
+  x shape a1 b1 c1
+  x shape a1 b2 c3
+  full o
+  """
+
 test "solve counts a file's winning sets, and leaves out draws if it gives a full board away"
     with scenarios {
-  file = """
-    name Maker and Breaker
-    board .../.../...
-    # X needs a line, and O only has to stop that.
-    x shape a1 b1 c1
-    x shape a1 b2 c3
-    full o
-    """
-
   expected = """
     Maker and Breaker
     Solved 19,683 positions for 12 chips.
@@ -45,7 +46,7 @@ test "solve counts a file's winning sets, and leaves out draws if it gives a ful
     """
 
   with_tool(() => {
-    write_file("maker.txt", file)
+    write_file("maker.txt", maker_and_breaker)
     expect run_command("solve file:maker.txt --chips 12") == CommandResult { stdout: expected }
   })
 }

@@ -4,6 +4,7 @@ import random
 import sha256
 import server/scenarios { becomes_true, run_command, start_command, write_file }
 import ../main { with_tool }
+import ./game_files { maker_and_breaker }
 
 // The lines of a match from its first purses on, without the boards and the random seals.
 pub fn dialogue(output: Str) -> List<Text> {
@@ -145,10 +146,7 @@ test "the computer gets what it can force, against a person who bids and moves a
   var rng = random.new(1)
   with_tool(
     () => for _ in 0..10 {
-      write_file(
-        "maker.txt",
-        "name M\nboard .../.../...\nx shape a1 b1 c1\nx shape a1 b2 c3\nfull o",
-      )
+      write_file("maker.txt", maker_and_breaker)
       input = List.filled_by(400, _ => answers[rng.below(answers.size)]).join("\n")
       played = run_command("play {command}", input: input)
       expect played.exit_code == 0

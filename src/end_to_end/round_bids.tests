@@ -1,6 +1,7 @@
 // The option --round, in `advise` and then in `play`.
 import server/scenarios { CommandResult, run_command, write_file }
 import ../main { refusal, with_tool }
+import ./game_files { maker_and_breaker }
 import ./matches { dialogue }
 
 test "--round gives the nearest multiple, with the star, and the move for that bid" with scenarios {
@@ -64,15 +65,6 @@ test "--round takes the lower of two multiples that are equally near" with scena
 }
 
 test "--round works for a game from a file" with scenarios {
-  file = """
-    name Maker and Breaker
-    board .../.../...
-    # X needs a line, and O only has to stop that.
-    x shape a1 b1 c1
-    x shape a1 b2 c3
-    full o
-    """
-
   expected = """
       3  . . .
       2  . O .
@@ -90,7 +82,7 @@ test "--round works for a game from a file" with scenarios {
 
   options = "--chips 30 --board .../.o./x.. --as x --purse 18 --token o --round 5"
   with_tool(() => {
-    write_file("maker.txt", file)
+    write_file("maker.txt", maker_and_breaker)
     expect run_command("advise file:maker.txt {options}") == CommandResult { stdout: expected }
   })
 }
