@@ -94,6 +94,12 @@ test "sets aren't held against a board that's malformed or missing, nor against 
   expect read("x wins a1 a1;board {rows}") fails FileError { problem: :repeated_cell, line: 1 }
 }
 
+test "a set that doesn't fit is named before any later fault, wherever the board is" {
+  rest = each("pass;board .", "board .;board ..", "board .;drop;drop", "board .\u{c}", "board .")
+  expect read("x wins b1;{rest}") fails FileError { problem: :not_on_board, line: 1 }
+  expect read("x wins a1;pass;x wins b1;board .") fails FileError { line: 2, .. }
+}
+
 test "a bad line comes before a missing name, and that before too many positions" {
   board = "board {List.filled(9, ".........").join("/")}"
   expect read("{board};x shape a1 i9;o wins i9 i9") fails FileError { line: 3, .. }

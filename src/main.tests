@@ -14,6 +14,8 @@ test "a bad game, board or number of chips is refused" with scenarios {
     expect run_command("solve hex:5") == refusal(GameError.too_large.message)
     expect run_command("solve hex:2 --board .") == refusal(NotationError.wrong_shape.message)
     expect run_command("solve hex:2 --board xx/..") == refusal(UsageError.game_over.message)
+    expect run_command("play drop:3x3:3 --board .../x../...")
+      == refusal(NotationError.floating_stone.message)
     expect run_command("advise hex:2 --purse 101") == refusal(UsageError.purse_too_large.message)
     expect run_command("solve hex:2 --chips 65535").exit_code == 2
     expect run_command("solve hex:2 --chips -1").exit_code == 2

@@ -33,6 +33,55 @@ test "advice that needs the token has its star" with scenarios {
   })
 }
 
+test "advice has a second move if spending the token changes the best one" with scenarios {
+  expected = """
+      3  . . . .
+      2  O X . O
+      1  X O O X
+         a b c d
+
+    Fewest chips   with the token  without it
+    for X to win                3           4
+    for X to draw               3           4
+    for O to win                4           5
+    for O to draw               4           5
+
+    Purses: X 3, O 4* (* is the token). O can force a win.
+    Bid 1*. If that wins the auction, play b3, or d3 if it cost the token.
+
+    """
+
+  with_tool(() => {
+    expect run_command(
+      "advise drop:4x3:3 --chips 7 --board ..../ox.o/xoox --as o --purse 4 --token o"
+    ) == CommandResult { stdout: expected }
+  })
+}
+
+test "advice for a draw has a bid and its moves too" with scenarios {
+  expected = """
+      3  . . .
+      2  . . .
+      1  . . .
+         a b c
+
+    Fewest chips   with the token  without it
+    for X to win                5           6
+    for X to draw               4           5
+    for O to win                5           6
+    for O to draw               4           5
+
+    Purses: X 4*, O 5 (* is the token). X can force a draw, but not a win.
+    Bid 1*. If that wins the auction, play a1, or b2 if it cost the token.
+
+    """
+
+  with_tool(() => {
+    expect run_command("advise tictactoe --chips 9 --as x --token x")
+      == CommandResult { stdout: expected }
+  })
+}
+
 test "what the command line leaves out is as in the fair purses" with scenarios {
   (options, purses) = each(
     ("", "X 1, O 7*"),

@@ -134,6 +134,40 @@ test "a file's stones may drop past holes, and its players may have different sh
   })
 }
 
+test "a file's sets may come before its board, and drop after it" with scenarios {
+  expected = """
+    Late drop
+    Solved 105 positions for 8 chips.
+    Winning sets: X 4, O 1.
+
+      3  . .
+      2  _ .
+      1  . .
+         a b
+
+    Fewest chips  with the token  without it
+    for X to win               4           4
+    for O to win               5           5
+
+    No purses are fair. The closest: X 4, O 4* (* is the token).
+    X wins with those, and loses with a chip fewer.
+
+    Given a free X on  the fairest purses are
+                   a1  X 3, O 5* (X just wins)
+                   b1  X 2, O 6* (X just wins)
+
+    """
+
+  with_tool(() => {
+    write_file(
+      "game.txt",
+      "\u{feff}o wins a1 a3\nx shape a1 b1\n  # The stones fall.\nboard ../_./..\nfull o\n"
+        + "name  Late   drop\n\tdrop \n",
+    )
+    expect run_command("solve file:game.txt --chips 8") == CommandResult { stdout: expected }
+  })
+}
+
 test "a file's cells may be spread over the largest rectangle" with scenarios {
   file = """
     name Far corners
@@ -258,6 +292,14 @@ test "a bad file is refused by its name and its first bad line" with scenarios {
     (
       "name Twenty cells\nboard ...../...../...../.....\neither shape a1 b1 c1 d1\n",
       "the game has more than 2^31 positions, which is too many to solve",
+    ),
+    (
+      "x wins b1\nboard ..\nname Two boards\nboard .\n",
+      "line 4: a file has name, board, drop and full at most once each",
+    ),
+    (
+      "name Bad board\nx wins i9\nboard ../.\nboard .\n",
+      "line 3: board needs up to 9 equal rows of up to 9 . or _, with / between them",
     ),
     ("board .\n", "the game needs a name"),
     ("name Nothing\n", "the game needs a board"),

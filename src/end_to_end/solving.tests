@@ -59,6 +59,70 @@ test "solve says when no purses are fair" with scenarios {
   })
 }
 
+test "solve gives a head start for each empty cell of a Hex board" with scenarios {
+  expected = """
+    Hex, on a 3 by 3 board: X joins left to right, and O top to bottom
+    Solved 19,683 positions for 9 chips.
+
+      3  . O .
+       2  . . .
+        1  X . .
+            a b c
+
+    Fewest chips  with the token  without it
+    for X to win               4           4
+    for O to win               6           6
+
+    No purses are fair. The closest: X 4, O 5* (* is the token).
+    X wins with those, and loses with a chip fewer.
+
+    Given a free X on  the fairest purses are
+                   a2  X 4, O 5* (X just wins)
+                   a3  X 4, O 5* (X just wins)
+                   b1  X 1*, O 8 (X just wins)
+                   b2  X 1*, O 8 (X just wins)
+                   c1  X 3, O 6* (X just wins)
+                   c2  X 2*, O 7 (X just wins)
+                   c3  X 3, O 6* (X just wins)
+
+    """
+
+  with_tool(() => {
+    expect run_command("solve hex:3 --chips 9 --board .o./.../x..")
+      == CommandResult { stdout: expected }
+  })
+}
+
+test "a win that no purse can force is shown as never" with scenarios {
+  expected = """
+    3 in a row, on a 4 by 2 board where stones drop
+    Solved 2,401 positions for 1 chip.
+
+      2  . . . .
+      1  . . . .
+         a b c d
+
+    Fewest chips   with the token  without it
+    for X to win            never       never
+    for X to draw               0           0
+    for O to win            never       never
+    for O to draw               0           0
+
+    Fair purses: X 1, O 0* (* is the token). Neither player can force a win.
+
+    Given a free X on  the fairest purses are
+                   a1  X 0*, O 1
+                   b1  X 0*, O 1
+                   c1  X 0*, O 1
+                   d1  X 0*, O 1
+
+    """
+
+  with_tool(() => {
+    expect run_command("solve drop:4x2:3 --chips 1") == CommandResult { stdout: expected }
+  })
+}
+
 test "with no chips, only the token counts" with scenarios {
   with_tool(() => {
     output = run_command("solve hex:2 --chips 0").stdout
