@@ -1,8 +1,9 @@
 import random
 import ./notation
 import ./plain_rules
-import ./plain_search { Search }
+import ./plain_search { Searches }
 import ./random_games
+import ./replies { legal_bids, possible_sales }
 
 fn solved(name: Str, total: Int) -> Solution { solver.solve(notation.parse_game(name), total) }
 
@@ -29,8 +30,7 @@ fn worst_ending(
 
   bid = best_bid(solution, state, player, round)
   var worst = Prospect.win.worth
-  for reply in legal_bids(state.purses, player.opponent()) {
-    sale = state.purses.settle(player, bid, reply)
+  for sale in possible_sales(state.purses, player, bid) {
     paid = State { ..state, purses: sale.purses }
     var moves = solution.game.moves(state.position)
     if sale.winner == player { moves = [best_move(solution, paid, player)] }
@@ -42,16 +42,6 @@ fn worst_ending(
 
   known[state] = worst
   worst
-}
-
-fn legal_bids(purses: Purses, player: Player) -> List<Bid> {
-  var bids = List<Bid>()
-  for chips in 0..=purses.chips(player) {
-    bids.push(Bid { chips })
-    if purses.token == player { bids.push(Bid { chips, offers_token: true }) }
-  }
-
-  bids
 }
 
 test "the prospect is the best that can be forced, and the advice gets it against all play" {
@@ -80,16 +70,14 @@ test "round bids get that too" {
 }
 
 fn check_advice(solution: Solution, player: Player, round: Round) {
-  (game, total) = (solution.game, solution.total)
-  var wins = Search { game, total, player }
-  var draws = Search { game, total, player, accepts_draw: true }
-  var known = Map<State, Int>()
+  total = solution.total
+  var searches = Searches.new(solution.game, total, player), known = Map<State, Int>()
   for chips in 0..=total {
     for token in Player.all {
       start = State { position: Position {}, purses: Purses.split(total, player, chips, token) }
       promised = prospect(solution, start, player)
-      expect (promised == :win) == wins.can_force(Position {}, chips, token == player)
-      expect (promised != :loss) == draws.can_force(Position {}, chips, token == player)
+      expect (promised == :win) == searches.wins.can_force(Position {}, chips, token == player)
+      expect (promised != :loss) == searches.draws.can_force(Position {}, chips, token == player)
       expect worst_ending(solution, start, player, round, edit known) == promised.worth
     }
   }
@@ -98,8 +86,7 @@ fn check_advice(solution: Solution, player: Player, round: Round) {
 // Whether the player keeps their prospect against every reply and move, judged one move ahead.
 fn keeps_prospect(solution: Solution, state: State, player: Player, bid: Bid) -> Bool {
   before = prospect(solution, state, player).worth
-  legal_bids(state.purses, player.opponent()).all(reply => {
-    sale = state.purses.settle(player, bid, reply)
+  possible_sales(state.purses, player, bid).all(sale => {
     paid = State { ..state, purses: sale.purses }
     kept = solution.game.moves(state.position)
       .map(cell => prospect(solution, paid.after_move(sale.winner, cell), player).worth >= before)

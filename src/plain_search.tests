@@ -12,6 +12,14 @@ pub data Search {
   known: Map<(u64, u64, Int, Bool), Bool> = Map(),
 }
 
+// One player's search for a win, and their search for a draw or better.
+pub data Searches { wins: Search, draws: Search }
+
+pub fn Searches.new(game: Game, total: Int, player: Player) -> Searches {
+  wins = Search { game, total, player }
+  Searches { wins, draws: Search { ..wins, accepts_draw: true } }
+}
+
 // Whether the player can force a win, or a draw if that's accepted.
 pub fn Search.can_force(edit self, position: Position, chips: Int, has_token: Bool) -> Bool {
   key = (position.x, position.o, chips, has_token)

@@ -1,6 +1,7 @@
 import random
 import ./auction { Purses }
-import ./plain_search { Search }
+import ./plain_search { Search, Searches }
+import ./replies { possible_sales }
 
 test "the printed plan keeps the prospect, however the auction is won" {
   game = notation.parse_game("drop:4x3:3")
@@ -34,8 +35,7 @@ fn check_plan(solution: Solution, state: State, player: Player, round: Round) ->
   bid = notation.parse_bid(words[1]) else panic("the plan starts with its bid")
   expect bid == advice.best_bid(solution, state, player, round)
   cells = words.filter_map(word => notation.parse_move(solution.game, state.position, word))
-  for chips in 0..=state.purses.chips(player.opponent()) {
-    sale = state.purses.settle(player, bid, Bid { chips })
+  for sale in possible_sales(state.purses, player, bid) {
     if sale.winner != player { continue }
     cell = if sale.purses.token == state.purses.token { cells[0] } else { cells[cells.size - 1] }
     next = State { ..state, purses: sale.purses }.after_move(player, cell)
@@ -59,22 +59,21 @@ test "the printed thresholds and verdicts are those that a search of every purse
     each(("tictactoe", "oo./..x/..."), ("drop:3x3:3", ".../.../.x."), ("row:3x1:3", "xo."))
   (game, total, player) = (notation.parse_game(name), each(0..=6), each(Player.all))
   (solution, position) = (solver.solve(game, total), notation.parse_position(game, board))
-  var wins = Search { game, total, player }
-  var draws = Search { game, total, player, accepts_draw: true }
+  var searches = Searches.new(game, total, player)
   round = each(1, 4)
 
   rows = summary(solution, position).lines().map(line => line.words().list().join(" "))
   for goal in ["win", "draw"] {
-    edit search = if goal == "win" { wins } else { draws }
+    edit search = if goal == "win" { searches.wins } else { searches.draws }
     chips = [true, false].map(has_token => fewest_by_search(edit search, position, has_token))
     expect rows.has("for {player.letter} to {goal} {chips.join(" ")}")
   }
 
   for chips in 0..=total {
     for token in Player.all {
-      verdict = if wins.can_force(position, chips, token == player) {
+      verdict = if searches.wins.can_force(position, chips, token == player) {
         "can force a win."
-      } else if draws.can_force(position, chips, token == player) {
+      } else if searches.draws.can_force(position, chips, token == player) {
         "can force a draw, but not a win."
       } else {
         "loses against the best play, so no bid is safe."
