@@ -51,7 +51,7 @@ test "the prospect is the best that can be forced, and the advice gets it agains
   check_advice(solution, each(Player.all), round: 1)
 }
 
-test "that holds for both sides, however unlike their goals" {
+test "the advice gets the best that can be forced for both sides, however unlike their goals" {
   set_time_limit(120s)
   var rng = random.new(2)
   for _ in 0..150 {
@@ -60,7 +60,7 @@ test "that holds for both sides, however unlike their goals" {
   }
 }
 
-test "round bids get that too" {
+test "advice with round bids gets the best that can be forced, against all play" {
   set_time_limit(120s)
   var rng = random.new(3)
   for _ in 0..60 {

@@ -11,7 +11,7 @@ test "random games on every board follow the plain rules" {
   }
 }
 
-test "so do random games with holes and sets of their own" {
+test "random games with holes and sets of their own follow the plain rules" {
   var rng = random.new(1)
   for _ in 0..2000 {
     check_random_game(random_games.custom(edit rng, max_cells: 19), edit rng)

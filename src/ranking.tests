@@ -9,7 +9,7 @@ test "each rank is a different position, and its moves lead to the ranks that th
   )
 }
 
-test "that holds too on boards with holes, whose columns differ in height" {
+test "ranks and their moves follow the rules on boards with holes and uneven columns" {
   var rng = random.new(1)
   for _ in 0..30 { check_ranks(random_games.custom(edit rng, max_cells: 9)) }
 }

@@ -30,14 +30,14 @@ test "the thresholds of tiny games agree with a search of every purse" {
   check_against_search(name, board, each(0..=12))
 }
 
-test "so do those of games with many blocks" {
+test "the thresholds of games with many blocks agree with a search of every purse" {
   set_time_limit(120s)
   (name, board) =
     each(("tictactoe", ".../.../..."), ("hex:3", ".../.../..."), ("drop:4x3:3", "..../..../.xo."))
   check_against_search(name, board, each(0, 1, 5))
 }
 
-test "so do those of games with holes, in which the players' goals may differ" {
+test "the thresholds of games with holes and unlike goals agree with a search of every purse" {
   set_time_limit(120s)
   var rng = random.new(1)
   for _ in 0..150 {
