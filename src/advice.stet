@@ -166,7 +166,7 @@ fn move_after_paying(
 
 // Returns a bid that keeps the player's prospect, whatever the reply, and is round if it can be.
 pub fn best_bid(solution: Solution, state: State, player: Player, round: Round) -> Bid {
-  spec usual = unrounded_bid(solution, state, player)
+  spec usual = usual_bid(solution, state, player, best_stakes(solution, state, player))
   proved require state.is_in_play(solution)
   claim never panics
   claim terminates
@@ -182,7 +182,7 @@ pub fn best_bid(solution: Solution, state: State, player: Player, round: Round) 
   }
 
   // Rounding only ever moves the bid to a multiple, and leaves one that's round as it is.
-  claim if round == 1 or usual.chips % round == 0 { result == usual }
+  claim if usual.chips % round == 0 { result == usual }
   claim result == usual or result.chips % round == 0
 
   // The bid is round whenever a round one would give nothing away, with a star or without. It keeps
@@ -195,9 +195,9 @@ pub fn best_bid(solution: Solution, state: State, player: Player, round: Round) 
     sound_bids_give_nothing_away(solution, state, player, other)
   }
 
-  stakes = stakes_at(solution, state.position, player, best_goal(solution, state, player))
-  unrounded = unrounded_bid(solution, state, player)
-  bid = rounding.round_bid(stakes, state.purses, player, unrounded, round)
+  stakes = best_stakes(solution, state, player)
+  choices = rounding.sound_bids(stakes, state.purses, player)
+  bid = rounding.round_bid(choices, usual_bid(solution, state, player, stakes), round)
   proof sound_bids_give_nothing_away(solution, state, player, bid)
   bid
 }
@@ -216,12 +216,21 @@ fn best_goal(solution: Solution, state: State, player: Player) -> Goal {
   if prospect(solution, state, player) == :win { :win } else { :draw }
 }
 
-fn unrounded_bid(solution: Solution, state: State, player: Player) -> Bid {
+fn best_stakes(solution: Solution, state: State, player: Player) -> Stakes {
   proved require state.is_in_play(solution)
 
+  stakes_at(solution, state.position, player, best_goal(solution, state, player))
+}
+
+// The bid before any rounding.
+fn usual_bid(solution: Solution, state: State, player: Player, stakes: Stakes) -> Bid {
+  spec safe = stakes.safe_bids(state.purses, player)
+
+  // The bid is safe if any is, and then has a star only if it needs one.
+  claim state.purses.allows(player, result)
+  claim safe.is_empty() or (safe.has(result) and result.offers_token == safe.plain.is_empty())
+
   (position, purses) = (state.position, state.purses)
-  goal = best_goal(solution, state, player)
-  stakes = stakes_at(solution, position, player, goal)
 
   // At half the gap between the stakes, winning the auction is as good as losing it. But a move
   // that ends the game is worth anything, and one chip more than the opponent has is always enough.
@@ -235,7 +244,7 @@ fn unrounded_bid(solution: Solution, state: State, player: Player) -> Bid {
   }
 
   // A player with no safe bid offers what the move is worth, and hopes for a mistake.
-  stakes.safe_bid(purses, player, wanted)
+  stakes.safe_bids(purses, player).nearest(wanted)
     else Bid { chips: min(wanted, purses.chips(player)), offers_token: has_token }
 }
 

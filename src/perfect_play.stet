@@ -118,7 +118,7 @@ pub proof fn thresholds_are_exact(aim: Aim, position: Position, purses: Purses) 
   stakes = aim.stakes(position)
   safe_bids_force_the_goal(aim, position, purses)
   if stakes.threshold().is_met(purses, aim.player) {
-    prove stakes.safe_bid(purses, aim.player, 0) is some(bid)
+    prove stakes.safe_bids(purses, aim.player).nearest(0) is some(bid)
       and aim.is_forced_by(position, purses, bid)
   } else {
     prove every bid: Bid { not aim.is_forced_by(position, purses, bid) } by {

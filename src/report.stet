@@ -114,6 +114,9 @@ pub fn suggestion(solution: Solution, state: State, player: Player, round: Round
 
   plan = advice.best_plan(solution, state, player, round)
   remark = if plan.bid.chips % round == 0 { "" } else { "No multiple of {round} is safe.\n" }
+
+  // This only makes the proof quicker.
+  prove not plan_text(solution.game, plan).ends_with(" is safe.")
   """
     {board_text(solution.game, state.position)}
 

@@ -10,8 +10,12 @@ fn safe_between(least: u16, most: u16) -> Stakes {
   }
 }
 
+fn round_for_x(stakes: Stakes, held: Purses, usual: Bid, round: Round) -> Bid {
+  round_bid(sound_bids(stakes, held, :x), usual, round)
+}
+
 fn rounded(stakes: Stakes, chips: Int, round: Round) -> Int {
-  round_bid(stakes, purses, :x, Bid { chips }, round).chips
+  round_for_x(stakes, purses, Bid { chips }, round).chips
 }
 
 test "a bid goes to the nearest multiple, and to the lower one in a tie" {
@@ -27,10 +31,10 @@ test "a bid goes to the nearest multiple, and to the lower one in a tie" {
 test "a star carries over" {
   stakes = Stakes { if_won: already_won, if_lost: out_of_reach(40) }
   (even, bid) = (Purses { x: 20, o: 20, token: :x }, Bid { chips: 20, offers_token: true })
-  expect round_bid(stakes, even, :x, bid, round: each(5, 7)) == bid
+  expect round_for_x(stakes, even, bid, round: each(5, 7)) == bid
 
   lost = Stakes { if_won: out_of_reach(40), if_lost: out_of_reach(40) }
-  expect round_bid(lost, even, :x, Bid { ..bid, chips: 8 }, round: 5) == Bid { ..bid, chips: 10 }
+  expect round_for_x(lost, even, Bid { ..bid, chips: 8 }, round: 5) == Bid { ..bid, chips: 10 }
 }
 
 test "a multiple that isn't safe gives way to the one on the other side" {
@@ -40,23 +44,23 @@ test "a multiple that isn't safe gives way to the one on the other side" {
 
 test "a star is added only if no plain multiple is safe, even a farther one" {
   (bid, starred) = (Bid { chips: 6 }, Bid { chips: 5, offers_token: true })
-  expect round_bid(safe_between(6, 9), purses, :x, bid, round: 5) == starred
-  expect round_bid(safe_between(6, 10), purses, :x, bid, round: 5) == Bid { chips: 10 }
-  expect round_bid(safe_between(1, 19), purses, :x, bid, max_chips) == Bid { ..starred, chips: 0 }
+  expect round_for_x(safe_between(6, 9), purses, bid, round: 5) == starred
+  expect round_for_x(safe_between(6, 10), purses, bid, round: 5) == Bid { chips: 10 }
+  expect round_for_x(safe_between(1, 19), purses, bid, max_chips) == Bid { ..starred, chips: 0 }
 }
 
 test "a bid stays as it is if no multiple is safe" {
   bid = Bid { chips: 8 }
-  expect round_bid(safe_between(7, 9), purses, :x, bid, round: 5) == bid
-  expect round_bid(safe_between(2, 19), purses, :x, bid, round: max_chips) == bid
+  expect round_for_x(safe_between(7, 9), purses, bid, round: 5) == bid
+  expect round_for_x(safe_between(2, 19), purses, bid, round: max_chips) == bid
 }
 
 test "no star is added by a player who lacks the token, or can't spare it" {
   (stakes, bid) = (safe_between(6, 9), Bid { chips: 8 })
-  expect round_bid(stakes, Purses { ..purses, token: :o }, :x, bid, round: 5) == bid
+  expect round_for_x(stakes, Purses { ..purses, token: :o }, bid, round: 5) == bid
 
   needs_token = Stakes { ..stakes, if_won: Threshold { with_token: 10, without_token: 15 } }
-  expect round_bid(needs_token, purses, :x, bid, round: 5) == bid
+  expect round_for_x(needs_token, purses, bid, round: 5) == bid
 }
 
 test "a bid isn't rounded up past the purse, even if it's lost anyway" {
@@ -67,5 +71,5 @@ test "a bid isn't rounded up past the purse, even if it's lost anyway" {
 test "the multiple above may be more chips than any game has" {
   (rich, bid) = (Purses { x: max_chips, o: 0, token: :x }, Bid { chips: max_chips })
   stakes = Stakes { if_won: already_won, if_lost: already_won }
-  expect round_bid(stakes, rich, :x, bid, round: 40_000) == Bid { chips: 40_000 }
+  expect round_for_x(stakes, rich, bid, round: 40_000) == Bid { chips: 40_000 }
 }

@@ -1,6 +1,7 @@
 // Works backward through one auction, from the chips that a player needs after it to those that
 // they need before it. An extra chip never hurts, so one threshold stands for every purse.
 import ./auction { Bid, Chips, Purses, Sale }
+import ./bid_ranges { BidRanges, ChipRange, no_chips }
 import ./player { Player }
 
 // The fewest chips that guarantee a player's goal. It's one more than the total if no purse does.
@@ -83,39 +84,30 @@ pub inline fn Stakes.threshold(self) -> Threshold {
 
 inline fn mean_up(a: Int, b: Int) -> Int { (a + b + 1) >> 1 }
 
-// Returns a bid close to `wanted` that leaves the player with enough, whatever the reply.
-pub fn Stakes.safe_bid(self, purses: Purses, player: Player, wanted: Int) -> Bid? {
-  claim if result is some(bid) { is_safe(self, purses, player, bid) }
+// The bids that leave the player with enough, whatever the reply. The fewest chips make up for
+// being outbid, and the most are all that the player can spare.
+pub fn Stakes.safe_bids(self, purses: Purses, player: Player) -> BidRanges {
+  claim every bid: Bid {
+    if result.has(bid) { is_safe(self, purses, player, bid) }
+  }
 
-  // The threshold is enough: whoever has it has a safe bid.
-  claim if @threshold().is_met(purses, player) { result is not none }
+  // Just those who have the threshold get any.
+  claim result.is_empty() != @threshold().is_met(purses, player)
 
   chips = purses.chips(player)
   (spare_with, spare_without) = (chips - @if_won.with_token, chips - @if_won.without_token)
   (short_with, short_without) = (@if_lost.with_token - chips, @if_lost.without_token - chips)
   if purses.token != player {
-    return nearest_bid(wanted, max(short_with, short_without - 1), spare_without, false)
+    least = max(max(short_with, short_without - 1), 0)
+    return BidRanges { plain: ChipRange { least, most: spare_without }, starred: no_chips }
   }
 
   // A bid of zero never beats another, so it needs no chips to spare.
-  nearest_bid(wanted, short_with, max(spare_with, 0), false)
-    else @safe_starred_bid(purses, player, wanted)
-}
+  plain = ChipRange { least: max(short_with, 0), most: max(spare_with, 0) }
 
-// The same, but the bid offers the token. That wins a tie, so one chip fewer may do.
-pub fn Stakes.safe_starred_bid(self, purses: Purses, player: Player, wanted: Int) -> Bid? {
-  claim if result is some(bid) { bid.offers_token and is_safe(self, purses, player, bid) }
-
-  if purses.token != player { return none }
-  chips = purses.chips(player)
-  most = min(max(chips - @if_won.with_token, 0), chips - @if_won.without_token)
-  nearest_bid(wanted, @if_lost.with_token - chips - 1, most, true)
-}
-
-inline fn nearest_bid(wanted: Int, least: Int, most: Int, offers_token: Bool) -> Bid? {
-  lowest = max(least, 0)
-  if lowest > most { return none }
-  Bid { chips: wanted.clamp(lowest, most), offers_token }
+  // A star wins a tie, so one chip fewer may do, but the player has to be able to spare the token.
+  starred = ChipRange { least: max(short_with - 1, 0), most: min(plain.most, spare_without) }
+  BidRanges { plain, starred }
 }
 
 pub spec fn has_enough_after(stakes: Stakes, sale: Sale, player: Player) -> Bool {
@@ -138,25 +130,19 @@ pub proof fn no_bid_is_safe_below(stakes: Stakes, purses: Purses, player: Player
   require not stakes.threshold().is_met(purses, player)
   claim not is_safe(stakes, purses, player, bid)
 
-  // The replies that matter are zero, a tie with or without the token, and one chip more.
-  try_reply(stakes, purses, player, bid, Bid { chips: 0 })
-  try_reply(stakes, purses, player, bid, Bid { chips: bid.chips })
-  try_reply(stakes, purses, player, bid, Bid { chips: bid.chips, offers_token: true })
-  if bid.chips < auction.max_chips {
-    try_reply(stakes, purses, player, bid, Bid { chips: bid.chips + 1 })
-  }
+  every_safe_bid_is_found(stakes, purses, player, bid)
 }
 
-// Asked for the chips of a safe bid, `safe_bid` gives that bid, unless it finds one with no star.
-// Then either that one has the same chips, or `safe_starred_bid` gives the bid.
+// `safe_bids` leaves out a safe bid only if it has a star, and is safe without it. That happens
+// when the opponent is too poor to tie, so that the token isn't really at stake.
 pub proof fn every_safe_bid_is_found(stakes: Stakes, purses: Purses, player: Player, bid: Bid) {
-  require stakes.if_lost.fits(purses.total())
-  claim if is_safe(stakes, purses, player, bid) {
-    stakes.safe_bid(purses, player, bid.chips) is some(found)
-      and (found == bid or (bid.offers_token and not found.offers_token))
-      and (found.chips == bid.chips or stakes.safe_starred_bid(purses, player, bid.chips) == bid)
-  }
+  spec safe = stakes.safe_bids(purses, player)
 
+  require max(stakes.if_lost.with_token, stakes.if_lost.without_token) <= purses.total() + 1
+
+  claim if is_safe(stakes, purses, player, bid) { safe.has(bid) or safe.plain.has(bid.chips) }
+
+  // The replies that matter are zero, a tie with or without the token, and one chip more.
   try_reply(stakes, purses, player, bid, Bid { chips: 0 })
   try_reply(stakes, purses, player, bid, Bid { chips: bid.chips })
   try_reply(stakes, purses, player, bid, Bid { chips: bid.chips, offers_token: true })

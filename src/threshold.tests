@@ -16,19 +16,19 @@ test "when the next move wins, it takes half the chips and the token, or more th
 test "when the next move loses, only the token helps" {
   stakes = Stakes { if_won: out_of_reach(10), if_lost: already_won }
   expect stakes.threshold() == needs(0, 11)
-  expect stakes.safe_bid(Purses { x: 7, o: 3, token: :x }, :x, wanted: 5) == Bid { chips: 0 }
+  expect stakes.safe_bids(Purses { x: 7, o: 3, token: :x }, :x).nearest(5) == Bid { chips: 0 }
 }
 
 test "a safe bid is as near the wanted one as it can be, and keeps the token if it can" {
   stakes = sudden_death(10)
   rich = Purses { x: 8, o: 2, token: :x }
-  expect stakes.safe_bid(rich, :x, wanted: 0) == Bid { chips: 3 }
-  expect stakes.safe_bid(rich, :x, wanted: 5) == Bid { chips: 5 }
-  expect stakes.safe_bid(rich, :x, wanted: 99) == Bid { chips: 8 }
+  expect stakes.safe_bids(rich, :x).nearest(0) == Bid { chips: 3 }
+  expect stakes.safe_bids(rich, :x).nearest(5) == Bid { chips: 5 }
+  expect stakes.safe_bids(rich, :x).nearest(99) == Bid { chips: 8 }
 
   even = Purses { x: 5, o: 5, token: :x }
-  expect stakes.safe_bid(even, :x, wanted: 0) == Bid { chips: 5, offers_token: true }
-  expect stakes.safe_bid(even, :o, wanted: 5) is none
+  expect stakes.safe_bids(even, :x).nearest(0) == Bid { chips: 5, offers_token: true }
+  expect stakes.safe_bids(even, :o).nearest(5) is none
 }
 
 test "denying a threshold takes all the other chips, and one more" {
