@@ -1,9 +1,10 @@
 // Reads a game from the text of a file, which has a statement on each line.
 import ./board { Board, Place, Side }
-import ./custom { Custom, is_control }
+import ./custom { Custom }
 import ./game { Game, Stones, max_custom_positions, stone_at }
 import ./player { Player }
 import ./shape
+import ./title
 
 pub table Problem   | message: Str {
   stray_break       | "the line has a stray carriage return or Unicode line break"
@@ -70,7 +71,7 @@ fn find_board(lines: [Str]) -> Board? {
 fn check_characters(line: Str) {
   for char in line.chars {
     if char is '\r' | '\u{2028}' | '\u{2029}' { fail Problem.stray_break }
-    if is_control(char) and char != '\t' { fail Problem.control_character }
+    if title.is_control(char) and char != '\t' { fail Problem.control_character }
   }
 }
 
