@@ -29,42 +29,72 @@ pub table Problem   | message: Str {
 // There's no line number if the fault is with the file as a whole.
 pub data FileError { problem: Problem, line: Int? = none }
 
-// A `wins` or a `shape` statement.
-data Goal { owners: List<Player>, is_shape: Bool, places: List<Place> } where not places.is_empty()
+// A `board` statement. It takes the rest of the file to know whether stones drop.
+data Layout { width: Side, height: Side, holes: List<Place> }
 
-// What the lines so far have said. The board is found separately, since a set may come before it.
+// A `wins` or a `shape` statement.
+data Goal { line: Int, owners: List<Player>, is_shape: Bool, places: List<Place> }
+  where not places.is_empty()
+
+// What the lines have said. A goal may come before the board, so none is tried on it until the end.
 data Draft {
   keywords: Set<Text> = Set(),
   name: Text? = none,
+  layout: Layout? = none,
+  drops: Bool = false,
   full_winner: Player? = none,
-  goals: List<Goal> = [],
+  goals: List<Goal> = [],       // These all come before `bad_line`.
+  bad_line: FileError? = none,  // The first that's bad whatever the board is.
 }
 
 pub fn parse(text: Str) -> Game {
-  lines = text.lines()
-  found = find_board(lines)
-  var draft = Draft {}
-  for index, line in lines {
-    draft.add(line, found) catch problem { fail FileError { problem, line: index + 1 } }
-  }
-
-  name = draft.name else fail FileError { problem: :lacks_name }
-  board = found else fail FileError { problem: :lacks_board }
-  if board.has_more_positions_than(max_custom_positions) { fail FileError { problem: :too_large } }
-
+  draft = read_lines(text)
+  (name, board) = draft.name_and_board() catch fault { fail draft.first_misfit() else fault }
+  (x_sets, o_sets) = winning_sets(board, draft.goals)
   Game.custom(board, Custom {
     name,  // allow(slow-guard): the title is checked just once.
-    x_sets: winning_sets(board, draft.goals, :x),
-    o_sets: winning_sets(board, draft.goals, :o),
+    x_sets,
+    o_sets,
     full_winner: draft.full_winner,
   })
 }
 
-// Returns the first board, unless it's malformed. That's reported when its line is reached.
-fn find_board(lines: [Str]) -> Board? {
-  drops = lines.any(line => line.trim() == "drop")
-  line = try lines.first_where(line => line.words().first() == "board")
-  parse_board(line.words().list()[1..], drops) catch _ { return none }
+fn read_lines(text: Str) -> Draft {
+  var draft = Draft {}
+  for index, line in text.lines() {
+    check_characters(line) catch problem { draft.note_problem(problem, index + 1) }
+    draft.add(line, index + 1) catch problem { draft.note_problem(problem, index + 1) }
+
+    // After a bad line, all that matters is the board, which may show that an earlier goal is bad.
+    awaits_board = not draft.goals.is_empty() and not draft.keywords.has("board")
+    if draft.bad_line is not none and not awaits_board { break }
+  }
+
+  draft
+}
+
+fn Draft.note_problem(edit self, problem: Problem, line: Int) {
+  if @bad_line is none { @bad_line = FileError { problem, line } }
+}
+
+fn Draft.board(self) -> Board? {
+  layout = try @layout
+  Board.new(layout.width, layout.height, @drops, layout.holes)
+}
+
+// This finds every fault but a goal that doesn't fit the board.
+fn Draft.name_and_board(self) -> (Text, Board) {
+  if @bad_line is some(fault) { fail fault }
+  name = @name else fail FileError { problem: :lacks_name }
+  board = @board() else fail FileError { problem: :lacks_board }
+  if board.has_more_positions_than(max_custom_positions) { fail FileError { problem: :too_large } }
+  (name, board)
+}
+
+// A goal that doesn't fit the board is reported before any other fault.
+fn Draft.first_misfit(self) -> FileError? {
+  board = try @board()
+  @goals.first_where(goal => goal.sets_on(board).is_empty())?.misfit()
 }
 
 // Refuses what an editor or a terminal might not show as it's read, even in a comment.
@@ -75,32 +105,44 @@ fn check_characters(line: Str) {
   }
 }
 
-fn Draft.add(edit self, line: Str, board: Board?) {
-  check_characters(line)
+fn Draft.add(edit self, line: Str, number: Int) {
   if line.is_blank() or line.trim().starts_with("#") { return }
 
   words = line.words().list()
   (keyword, rest) = (words[0], words[1..])
   match keyword {
-    "x" => return @add_goal([:x], rest, board)
-    "o" => return @add_goal([:o], rest, board)
-    "either" => return @add_goal([:x, :o], rest, board)
-    "name" if rest.is_empty() => fail Problem.bad_name
-    "name" => @name = rest.join(" ")
-    "board" => _ = parse_board(rest, drops: false)
-    "drop" => if not rest.is_empty() { fail Problem.bad_drop }
+    "x" => @add_goal([:x], rest, number)
+    "o" => @add_goal([:o], rest, number)
+    "either" => @add_goal([:x, :o], rest, number)
+    else => @add_setting(keyword, rest)
+  }
+}
+
+// The other statements come at most once each.
+fn Draft.add_setting(edit self, keyword: Str, words: [Str]) {
+  is_first = @keywords.add(keyword)
+  match keyword {
+    "name" if words.is_empty() => fail Problem.bad_name
+    "name" => @name = words.join(" ")
+    "board" => {
+      layout = parse_layout(words)
+      if is_first { @layout = layout }
+    }
+    "drop" if words.is_empty() => @drops = true
+    "drop" => fail Problem.bad_drop
     "full" => {
-      [who] = rest else fail Problem.bad_full
+      [who] = words else fail Problem.bad_full
       @full_winner = some(Player.from_name(who) else fail Problem.bad_full)
     }
     else => fail Problem.unknown_statement
   }
 
-  if @keywords.has(keyword) { fail Problem.repeated }
-  @keywords.add(keyword)
+  if not is_first { fail Problem.repeated }
 }
 
-fn Draft.add_goal(edit self, owners: List<Player>, words: [Str], found: Board?) {
+fn Draft.add_goal(edit self, owners: List<Player>, words: [Str], line: Int) {
+  if @bad_line is not none { return }
+
   ["wins" | "shape", _, ..] = words else fail Problem.bad_goal
   var places = List<Place>()
   for word in words[1..] {
@@ -109,12 +151,7 @@ fn Draft.add_goal(edit self, owners: List<Player>, words: [Str], found: Board?) 
     places.push(place)
   }
 
-  goal = Goal { owners, is_shape: words[0] == "shape", places }
-  if found is some(board) and goal.sets_on(board).is_empty() {
-    fail if goal.is_shape { Problem.fits_nowhere } else { Problem.not_on_board }
-  }
-
-  @goals.push(goal)
+  @goals.push(Goal { line, owners, is_shape: words[0] == "shape", places })
 }
 
 fn parse_place(word: Str) -> Place? {
@@ -123,7 +160,7 @@ fn parse_place(word: Str) -> Place? {
   Place { column: Int(letter - 'a'), row: Int(digit - '1') }
 }
 
-fn parse_board(words: [Str], drops: Bool) -> Board {
+fn parse_layout(words: [Str]) -> Layout {
   [text] = words else fail Problem.bad_board
   rows = text.split('/').list()
   height = Side.of(rows.size) else fail Problem.bad_board
@@ -142,7 +179,7 @@ fn parse_board(words: [Str], drops: Bool) -> Board {
   }
 
   if holes.size == width * height { fail Problem.no_cells }
-  Board.new(width, height, drops, holes)
+  Layout { width, height, holes }
 }
 
 fn Goal.sets_on(self, board: Board) -> List<List<Place>> {
@@ -150,43 +187,45 @@ fn Goal.sets_on(self, board: Board) -> List<List<Place>> {
   if board.has_cells(@places) { [@places] } else { [] }
 }
 
+// The fault with a goal that has no sets on the board.
+fn Goal.misfit(self) -> FileError {
+  FileError { problem: if @is_shape { :fits_nowhere } else { :not_on_board }, line: @line }
+}
+
 spec fn Goal.gives(self, board: Board, player: Player, set: Stones) -> Bool {
   @owners.has(player) and any places in @sets_on(board) { set == stones_on(board, places) }
 }
 
-// Each different set comes once. They're sorted, so that players with the same sets share a table.
-fn winning_sets(board: Board, goals: [Goal], player: Player) -> List<Stones> {
+// Returns X's sets and O's, with each different set once. They're sorted, so that players with the
+// same sets share a table.
+fn winning_sets(board: Board, goals: [Goal]) -> (List<Stones>, List<Stones>) {
   require board.cell_count() <= 32
 
   // A player gets all the sets of the statements that name them, and no others.
   claim every set: Stones {
-    result.has(set) == any goal in goals { goal.gives(board, player, set) }
+    if succeeds {
+      result.0.has(set) == (any goal in goals { goal.gives(board, :x, set) })
+        and result.1.has(set) == any goal in goals { goal.gives(board, :o, set) }
+    }
   }
 
-  var sets = Set<Stones>()
+  var x_sets = Set<Stones>(), o_sets = Set<Stones>()
   for done, goal in goals {
     invariant every set: Stones {
-      sets.has(set) == any earlier in goals[..done] { earlier.gives(board, player, set) }
+      x_sets.has(set) == any earlier in goals[..done] { earlier.gives(board, :x, set) }
     }
 
-    if not goal.owners.has(player) { continue }
-    spec before = sets
-    given = goal.sets_on(board)
-    for added, places in given {
-      invariant every set: Stones {
-        sets.has(set)
-          == (before.has(set) or any earlier in given[..added] { set == stones_on(board, earlier) })
-      }
-
-      sets.add(stones_on(board, places))
+    invariant every set: Stones {
+      o_sets.has(set) == any earlier in goals[..done] { earlier.gives(board, :o, set) }
     }
 
-    prove every set: Stones {
-      sets.has(set) == (before.has(set) or goal.gives(board, player, set))
-    }
+    sets = goal.sets_on(board).map(places => stones_on(board, places))
+    if sets.is_empty() { fail goal.misfit() }
+    if goal.owners.has(:x) { x_sets.extend(sets) }
+    if goal.owners.has(:o) { o_sets.extend(sets) }
   }
 
-  sets.keys().sorted()
+  (x_sets.keys().sorted(), o_sets.keys().sorted())
 }
 
 fn stones_on(board: Board, places: [Place]) -> Stones {
