@@ -50,16 +50,6 @@ table UsageError  | message: Str {
 // A game file couldn't be read, or has a mistake in it.
 data BadFile { message: Text }
 
-// No game is solved until the limits on memory have been looked up, and it's within all that are
-// known.
-claim before solver.solve(game, _) {
-  needed = solver.bytes_needed(game)
-  last Machine.memory returned machine
-    and last Process.resource_limit(:memory) returned ulimit
-    and (machine is not :ok(found) or needed <= found.total)
-    and (ulimit is not :ok(soft, _) or needed <= soft)
-}
-
 fn load_game(name: cli.Setting) -> Game {
   file = name.setting().after_prefix("file:") else return notation.parse_game(name.text())
   text = io.read_text("{file}") catch error { fail BadFile { message: error.unquoted() } }
@@ -69,32 +59,19 @@ fn load_game(name: cli.Setting) -> Game {
   }
 }
 
-fn solve_from(name: cli.Setting, options: Options, purse: Chips? = none) -> (Solution, Position) {
-  claim if succeeds {
-    result.0.game.is_valid(result.1) and result.0.game.outcome(result.1) is none
-  }
+// Reads --board, which has to show a game that's still going on.
+fn starting_position(game: Game, board: Str?) -> Position {
+  claim if succeeds { game.is_valid(result) and game.outcome(result) is none }
 
-  claim if succeeds { result.0.total == options.chips }
-  claim if succeeds and purse is some(asked) { asked <= options.chips }
-
-  // The refusal for memory goes by this game's need, and every other refusal comes before it.
-  claim before memory.check_room(needed) {
-    last load_game returned loaded and needed == solver.bytes_needed(loaded)
-  }
-
-  claim if memory.check_room called { succeeds or fails memory.Shortage }
-
-  game = load_game(name)
-  position = if options.board is some(rows) {
-    notation.parse_position(game, rows)
-  } else {
-    Position {}
-  }
-
+  position = if board is some(rows) { notation.parse_position(game, rows) } else { Position {} }
   if game.outcome(position) is not none { fail UsageError.game_over }
-  if purse is some(chips) and chips > options.chips { fail UsageError.purse_too_large }
-  memory.check_room(solver.bytes_needed(game))
-  (solver.solve(game, options.chips), position)
+  position
+}
+
+fn Seat.check_purse(self, total: Chips) {
+  claim if succeeds and @purse is some(asked) { asked <= total }
+
+  if @purse is some(chips) and chips > total { fail UsageError.purse_too_large }
 }
 
 // Whatever the command line leaves out is as in the fair purses.
@@ -138,6 +115,23 @@ fn run(options: Options) {
   // Solving can take gigabytes, so every mistake in the command line is found before it starts.
   claim if solver.solve called { succeeds or fails play.Abandoned or fails io.Error }
 
+  // No game is solved until the limits on memory have been looked up, and it's within all that are
+  // known.
+  claim before solver.solve(solved, _) {
+    needed = solver.bytes_needed(solved)
+    last Machine.memory returned machine
+      and last Process.resource_limit(:memory) returned ulimit
+      and (machine is not :ok(found) or needed <= found.total)
+      and (ulimit is not :ok(soft, _) or needed <= soft)
+  }
+
+  // The refusal for memory goes by this game's need, and every other refusal comes before it.
+  claim before memory.check_room(needed) {
+    last load_game returned loaded and needed == solver.bytes_needed(loaded)
+  }
+
+  claim if memory.check_room called and solver.solve never called { fails memory.Shortage }
+
   // Advice and matches are for the side, the chips, the token and the round that were asked for.
   claim before report.suggestion(solution, state, side, round) {
     options.command is :advise(_, seat) and is_as_asked(options, seat, solution, state, side, round)
@@ -147,20 +141,21 @@ fn run(options: Options) {
     options.command is :play(_, seat) and is_as_asked(options, seat, solution, state, side, round)
   }
 
+  (:solve(name) | :advise(name, _) | :play(name, _)) = options.command
+  game = load_game(name)
+  position = starting_position(game, options.board)
+  if options.command is :advise(_, seat) | :play(_, seat) { seat.check_purse(options.chips) }
+  memory.check_room(solver.bytes_needed(game))
+
+  solution = solver.solve(game, options.chips)
   match options.command {
-    :solve(name) => {
-      (solution, position) = solve_from(name, options)
-      io.write_stdout(report.summary(solution, position))
-    }
-    :advise(name, seat) => {
-      (solution, position) = solve_from(name, options, seat.purse)
+    :solve(_) => io.write_stdout(report.summary(solution, position))
+    :advise(_, seat) => {
       state = starting_state(solution, position, seat)
       io.write_stdout(report.suggestion(solution, state, seat.side, seat.round))
     }
-    :play(name, seat) => {
-      (solution, position) = solve_from(name, options, seat.purse)
+    :play(_, seat) =>
       play.play_match(solution, starting_state(solution, position, seat), seat.side, seat.round)
-    }
   }
 }
 
@@ -169,6 +164,9 @@ fn report_error(exit_code: u8, message: Str) -> u8 {
 }
 
 fn main() -> u8 {
+  // The claims on `run` cover every game that's solved.
+  claim never uses solver.solve except [run]
+
   options = cli.read<Options>("bidding") catch error { return cli.report(error) }
   run(options) catch failure {
     return match failure {
