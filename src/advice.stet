@@ -219,7 +219,7 @@ fn best_goal(solution: Solution, state: State, player: Player) -> Goal {
 fn best_stakes(solution: Solution, state: State, player: Player) -> Stakes {
   proved require state.is_in_play(solution)
 
-  stakes_at(solution, state.position, player, best_goal(solution, state, player))
+  find_stakes(solution, state.position, player, best_goal(solution, state, player))
 }
 
 // The bid before any rounding.
@@ -248,7 +248,7 @@ fn usual_bid(solution: Solution, state: State, player: Player, stakes: Stakes) -
     else Bid { chips: min(wanted, purses.chips(player)), offers_token: has_token }
 }
 
-fn stakes_at(solution: Solution, position: Position, player: Player, goal: Goal) -> Stakes {
+fn find_stakes(solution: Solution, position: Position, player: Player, goal: Goal) -> Stakes {
   spec aim = solution.aim(player, goal)
   proved require solution.game.is_in_play(position)
   claim result.threshold() == needed(solution, position, player, goal)

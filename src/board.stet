@@ -70,8 +70,8 @@ fn starts_stack(places: [Place], drops: Bool, cell: Int) -> Bool {
 
 pub fn Board.cell_count(self) -> Size { @places.size }
 
-// Returns none for a hole, or a place that's off the board.
-pub fn Board.cell_at(self, place: Place) -> Size? { @places.find(place) }
+// Where a place comes among the cells. It's none for a hole, or a place that's off the board.
+pub fn Board.index_of(self, place: Place) -> Size? { @places.find(place) }
 
 pub fn Board.has_cells(self, places: [Place]) -> Bool { places.all(place => @places.has(place)) }
 

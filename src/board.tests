@@ -8,8 +8,8 @@ test "cells are numbered up each column, and holes are passed over" {
   board = ragged(drops: each(false, true))
   expect board.places.map(place => (place.column, place.row))
     == [(0, 0), (0, 1), (0, 2), (2, 0), (2, 2), (3, 2)]
-  expect board.cell_at(Place { column: 2, row: 2 }) == 4
-  expect board.cell_at(Place { column: each(-1, 1, 2, 4), row: 1 }) is none
+  expect board.index_of(Place { column: 2, row: 2 }) == 4
+  expect board.index_of(Place { column: each(-1, 1, 2, 4), row: 1 }) is none
 }
 
 test "a stack is a column that has cells if stones drop, and otherwise a cell" {

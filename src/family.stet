@@ -2,7 +2,7 @@
 part proofs/lines, proofs/paths
 
 import ./board { Side }
-import ./game { Cell, Stones, stone_at, stones_on_the_board_are_small }
+import ./game { Cell, Stones, cell_bit, stones_on_the_board_are_small }
 import ./player { Player }
 
 pub type Kind =
@@ -32,7 +32,7 @@ pub fn Family.new(kind: Kind, width: Side, height: Side, run: Side) -> Family {
       cell % height == cell - column * height
     }
 
-    bottom_row |= stone_at(column * height)
+    bottom_row |= cell_bit(column * height)
   }
 
   Family { kind, width, height, run, bottom_row }
@@ -40,7 +40,7 @@ pub fn Family.new(kind: Kind, width: Side, height: Side, run: Side) -> Family {
 
 pub fn Family.cell_count(self) -> Int { @width * @height }
 
-fn Family.cell_at(self, column: Int, row: Int) -> Cell { column * @height + row }
+fn Family.cell_number(self, column: Int, row: Int) -> Cell { column * @height + row }
 
 pub fn Family.transposed(self, stones: Stones) -> Stones {
   require @width == @height
@@ -59,8 +59,8 @@ pub fn Family.transposed(self, stones: Stones) -> Stones {
     proof transposing_undoes_itself(self)
     prove @transposed_cell(cell) == cell % @height * @height + cell / @height
 
-    if stones & stone_at(cell) == 0 { continue }
-    mirrored |= stone_at(@cell_at(column: cell % @height, row: cell / @height))
+    if stones & cell_bit(cell) == 0 { continue }
+    mirrored |= cell_bit(@cell_number(column: cell % @height, row: cell / @height))
   }
 
   mirrored
@@ -126,7 +126,7 @@ fn Family.has_run(self, stones: Stones) -> Bool {
 fn Family.joins_left_to_right(self, stones: Stones) -> Bool {
   claim if @is_on_board(stones) { result == @has_path(:x, stones) }
 
-  var reached = stones & (stone_at(@height) - 1)
+  var reached = stones & (cell_bit(@height) - 1)
   spec var steps = 0
   loop {
     invariant 0 <= steps <= reached
@@ -145,7 +145,7 @@ fn Family.joins_left_to_right(self, stones: Stones) -> Bool {
     a_settled_flood_decides(self, reached, stones, steps)
   }
 
-  reached >> @cell_at(@width - 1, 0) != 0
+  reached >> @cell_number(@width - 1, 0) != 0
 }
 
 // Adds the stones that touch those reached. A hexagon touches the four cells beside it, and two on

@@ -82,13 +82,13 @@ spec fn count_positions(kind: Kind, width: Side, height: Side) -> Int {
   if kind == :drop { ((2 << height) - 1).power(width) } else { Int(3).power(width * height) }
 }
 
-pub inline fn stone_at(cell: Cell) -> Stones { u64(1) << cell }
+pub inline fn cell_bit(cell: Cell) -> Stones { u64(1) << cell }
 
 pub fn Position.owner(self, cell: Cell) -> Player? {
   claim (result == :x) == has_bit(@x, cell)
   claim (result is not none) == @is_taken(cell)
 
-  if @x & stone_at(cell) != 0 { :x } else if @o & stone_at(cell) != 0 { :o } else { none }
+  if @x & cell_bit(cell) != 0 { :x } else if @o & cell_bit(cell) != 0 { :o } else { none }
 }
 
 pub fn Position.with_stone(self, player: Player, cell: Cell) -> Position {
@@ -98,8 +98,8 @@ pub fn Position.with_stone(self, player: Player, cell: Cell) -> Position {
   }
 
   match player {
-    :x => Position { x: @x | stone_at(cell), o: @o }
-    :o => Position { x: @x, o: @o | stone_at(cell) }
+    :x => Position { x: @x | cell_bit(cell), o: @o }
+    :o => Position { x: @x, o: @o | cell_bit(cell) }
   }
 }
 
@@ -107,7 +107,7 @@ pub fn Game.cell_count(self) -> Int { @board.cell_count() }
 
 // Returns none for a hole, or a place that's off the board.
 pub fn Game.cell_at(self, column: Int, row: Int) -> Cell? {
-  cell = try @board.cell_at(Place { column, row })
+  cell = try @board.index_of(Place { column, row })
   cell
 }
 

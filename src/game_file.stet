@@ -1,7 +1,7 @@
 // Reads a game from the text of a file, which has a statement on each line.
 import ./board { Board, Place, Side }
 import ./custom { Custom }
-import ./game { Game, Stones, max_custom_positions, stone_at }
+import ./game { Game, Stones, max_custom_positions, cell_bit }
 import ./player { Player }
 import ./shape
 import ./title
@@ -236,7 +236,7 @@ fn stones_on(board: Board, places: [Place]) -> Stones {
 
   var stones: Stones = 0
   for cell, place in board.places {
-    if places.has(place) { stones |= stone_at(cell) }
+    if places.has(place) { stones |= cell_bit(cell) }
   }
 
   stones

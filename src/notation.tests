@@ -1,3 +1,4 @@
+import ./game { GameError }
 import ./game_file
 
 test "games are read by name" {
@@ -10,7 +11,7 @@ test "games are read by name" {
   expect parse_game(
     each("hex:0", "hex:", "row:10x1:3", "row:3x3:-1")
   ) fails NotationError.bad_length
-  expect parse_game("hex:5") fails game.GameError.too_large
+  expect parse_game("hex:5") fails GameError.too_large
 }
 
 test "every name gives the game that it says, unless that can't be won or is too large" {
@@ -18,20 +19,20 @@ test "every name gives the game that it says, unless that can't be won or is too
   name = "{kind.name}:{width}x{height}:{run}"
   column_fillings = if kind == :row { F64(3).powi(height) } else { F64(2).powi(height + 1) - 1.0 }
   if run > width and run > height {
-    expect parse_game(name) fails game.GameError.run_too_long
+    expect parse_game(name) fails GameError.run_too_long
   } else if column_fillings.powi(width) > F64(2).powi(32) {
-    expect parse_game(name) fails game.GameError.too_large
+    expect parse_game(name) fails GameError.too_large
   } else {
-    rules = parse_game(name)
-    :built_in(family) = rules.rules else panic("the game is built in")
-    expect (family.kind, rules.board.width, rules.board.height, family.run)
+    game = parse_game(name)
+    :built_in(family) = game.rules else panic("the game is built in")
+    expect (family.kind, game.board.width, game.board.height, family.run)
       == (kind, width, height, run)
   }
 }
 
 fn drawn(name: Str, board: Str) -> List<Text> {
-  rules = parse_game(name)
-  board_text(rules, parse_position(rules, board)).lines().map(line => "{line}")
+  game = parse_game(name)
+  board_text(game, parse_position(game, board)).lines().map(line => "{line}")
 }
 
 test "a board is drawn the way up that it was written" {
@@ -49,27 +50,27 @@ test "a board that can't come up in the game is refused" {
 const well = "name The well\nboard .._/._./...\ndrop\nx wins a1 a2\no wins b1 b3"
 
 test "a hole is written and drawn as _, just where the game has one" {
-  rules = game_file.parse(well)
-  expect board_text(rules, parse_position(rules, ".o_/._./.xO")).lines()
+  game = game_file.parse(well)
+  expect board_text(game, parse_position(game, ".o_/._./.xO")).lines()
     == ["  3  . O _", "  2  . _ .", "  1  . X O", "     a b c"]
-  expect parse_position(rules, each(".../._./...", ".._/.x./.o.")) fails NotationError.covered_hole
-  expect parse_position(rules, ".._/._./_..") fails NotationError.unknown_symbol
+  expect parse_position(game, each(".../._./...", ".._/.x./.o.")) fails NotationError.covered_hole
+  expect parse_position(game, ".._/._./_..") fails NotationError.unknown_symbol
   expect drawn("hex:2", "../._") fails NotationError.unknown_symbol
 }
 
 test "a stone falls past a hole, and can't be played on one" {
-  rules = game_file.parse(well)
-  expect parse_position(rules, ".o_/._./...") fails NotationError.floating_stone
-  position = parse_position(rules, ".._/._./.x.")
-  expect rules.moves(position).map(cell => cell_name(rules, cell)) == ["a1", "b3", "c1"]
-  expect parse_move(rules, position, each("b2", "c3")) is none
+  game = game_file.parse(well)
+  expect parse_position(game, ".o_/._./...") fails NotationError.floating_stone
+  position = parse_position(game, ".._/._./.x.")
+  expect game.moves(position).map(cell => cell_name(game, cell)) == ["a1", "b3", "c1"]
+  expect parse_move(game, position, each("b2", "c3")) is none
 }
 
 test "only a legal move is read" {
-  rules = parse_game("drop:3x2:3")
-  position = parse_position(rules, ".../.x.")
-  expect parse_move(rules, position, each("b2", "B2")) == rules.cell_at(1, 1)
-  expect parse_move(rules, position, each("", "b1", "a2", "d1", "b3")) is none
+  game = parse_game("drop:3x2:3")
+  position = parse_position(game, ".../.x.")
+  expect parse_move(game, position, each("b2", "B2")) == game.cell_at(1, 1)
+  expect parse_move(game, position, each("", "b1", "a2", "d1", "b3")) is none
 }
 
 test "a bid reads back" (bid: Bid) { expect parse_bid(bid_text(bid)) == bid }

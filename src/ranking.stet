@@ -137,7 +137,9 @@ fn stack_digit(position: Position, bottom: Size, height: Side) -> Int {
   claim never panics
   claim 0 <= result < (2 << height) - 1
   claim if is_a_stack(position, bottom, height) {
-    every cell in bottom..bottom + height { shows(position, cell, stone_at(result, cell - bottom)) }
+    every cell in bottom..bottom + height {
+      shows(position, cell, owner_at_level(result, cell - bottom))
+    }
   }
 
   var digit = 0
@@ -185,18 +187,18 @@ fn with_stack(below: Position, bottom: Size, digit: u32) -> Position {
   proved require every cell in bottom..64 { not below.is_taken(cell) }
   claim never panics
   claim every cell in 0..bottom { agree(result, below, cell) }
-  claim every cell in bottom..64 { shows(result, cell, stone_at(digit, cell - bottom)) }
+  claim every cell in bottom..64 { shows(result, cell, owner_at_level(digit, cell - bottom)) }
 
   var position = below, rest = digit
   for level in reverse 0..stones_in(digit) {
     invariant height_of(rest) == level
     invariant every cell in bottom..bottom + level {
-      stone_at(rest, cell - bottom) == stone_at(digit, cell - bottom)
+      owner_at_level(rest, cell - bottom) == owner_at_level(digit, cell - bottom)
     }
 
     invariant every cell in 0..bottom + level { agree(position, below, cell) }
     invariant every cell in bottom + level..64 {
-      shows(position, cell, stone_at(digit, cell - bottom))
+      shows(position, cell, owner_at_level(digit, cell - bottom))
     }
 
     position = position.with_stone(if rest % 2 == 1 { :x } else { :o }, bottom + level)

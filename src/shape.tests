@@ -14,7 +14,7 @@ fn outline(places: [Place]) -> List<(Int, Int)> {
 }
 
 fn subset(board: Board, bits: Int) -> List<Place> {
-  board.places.filter(place => board.cell_at(place) is some(cell) and (bits >> cell) & 1 == 1)
+  board.places.filter(place => board.index_of(place) is some(cell) and (bits >> cell) & 1 == 1)
 }
 
 test "the copies are just the sets of the board's cells that have the pattern's outline" {

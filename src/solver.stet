@@ -179,13 +179,14 @@ fn BlockSolver.new(ranking: Ranking, total: Chips) -> BlockSolver {
     outer: ranking.outer,
     inner_positions: List.filled_by(inner.size(), offset => inner.position(offset)),
     inner_layers: List.filled_by(inner.layer_count(), stones => InnerLayer.new(inner, stones)),
-    x_has_won: winning_sets(inner.game, :x),
-    o_has_won: winning_sets(inner.game, :o),
+    x_has_won: list_wins(inner.game, :x),
+    o_has_won: list_wins(inner.game, :o),
     target: proof_only(Target { ranking, total }),
   }
 }
 
-fn winning_sets(game: Game, player: Player) -> List<Bool> {
+// Whether the player has won, for each way to hold some of the cells.
+fn list_wins(game: Game, player: Player) -> List<Bool> {
   claim never panics
   claim lists_wins(result, game, player)
 

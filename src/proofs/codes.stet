@@ -54,11 +54,11 @@ proof fn stones_fit_their_stacks(board: Board, code: Int, first: Int, end: Int) 
   stones_fit_their_stacks(board, code / radix, first + 1, end)
 }
 
-spec fn stone_at(digit: Int, level: Int) -> Player? {
+spec fn owner_at_level(digit: Int, level: Int) -> Player? {
   claim (result is not none) == (0 <= level < height_of(digit))
 
   if digit <= 0 { return none }
-  if level != height_of(digit) - 1 { return stone_at((digit - 1) / 2, level) }
+  if level != height_of(digit) - 1 { return owner_at_level((digit - 1) / 2, level) }
   if digit % 2 == 1 { :x } else { :o }
 }
 
@@ -69,7 +69,7 @@ spec fn owner_in(board: Board, code: Int, first: Int, cell: Int) -> Player? {
   if not (0 <= first < board.stack_count()) { return none }
   radix = board.stack_states(first)
   if cell >= board.stack_start(first + 1) { return owner_in(board, code / radix, first + 1, cell) }
-  stone_at(code % radix, cell - board.stack_start(first))
+  owner_at_level(code % radix, cell - board.stack_start(first))
 }
 
 pub spec fn Region.first_cell(self) -> Int { @game.board.stack_start(@first_stack) }
@@ -131,7 +131,7 @@ proof fn a_digit_extends_a_code(
   claim every cell in bottom..region.end_cell() {
     owner_in(board, code * radix + digit, stack, cell)
       == if cell < bottom + height {
-        stone_at(digit, cell - bottom)
+        owner_at_level(digit, cell - bottom)
       } else {
         owner_in(board, code, stack + 1, cell)
       }
