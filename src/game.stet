@@ -3,8 +3,8 @@
 part proofs/game
 
 import ./board { Board, Place, Side, a_rectangle_has_a_power_of_fillings }
+import ./built_in { BuiltIn, Kind, transposing_undoes_itself }
 import ./custom { Custom, holds_all }
-import ./family { Family, Kind, transposing_undoes_itself }
 import ./player { Player }
 
 // A cell's number on a board that's small enough to solve.
@@ -28,17 +28,18 @@ pub table GameError | message: Str {
   too_large         | "the game has more than 2^32 positions, which is too many to solve"
 }
 
-pub type Rules = built_in(Family) | custom(Custom)
+pub type Rules = built_in(BuiltIn) | custom(Custom)
 
 pub type Game { pub readonly board: Board, pub readonly rules: Rules }
   claim 1 <= @board.cell_count() <= 32 and @board.positions() <= max_positions
-  claim if @rules is :built_in(family) { is_board_for(@board, family) }
+  claim if @rules is :built_in(built_in) { is_board_for(@board, built_in) }
   claim if @rules is :custom(custom) { has_sets_on(@board, custom) }
 
 pub fn Game.new(kind: Kind, width: Side, height: Side, run: Side) -> Game {
   claim if succeeds {
-    result.rules is :built_in(family)
-      and (family.kind, family.width, family.height, family.run) == (kind, width, height, run)
+    result.rules is :built_in(built_in)
+      and (built_in.kind, built_in.width, built_in.height, built_in.run)
+        == (kind, width, height, run)
   }
 
   claim if succeeds {
@@ -59,7 +60,7 @@ pub fn Game.new(kind: Kind, width: Side, height: Side, run: Side) -> Game {
   proof a_rectangle_has_a_power_of_fillings(board, 0)
   if board.has_more_positions_than(max_positions) { fail GameError.too_large }
 
-  Game { board, rules: :built_in(Family.new(kind, width, height, run)) }
+  Game { board, rules: :built_in(BuiltIn.new(kind, width, height, run)) }
 }
 
 pub fn Game.custom(board: Board, custom: Custom) -> Game {
@@ -201,7 +202,7 @@ pub fn Game.full_outcome(self) -> Outcome {
   :drawn
 }
 
-pub fn Game.is_hex(self) -> Bool { @rules is :built_in(family) and family.kind == :hex }
+pub fn Game.is_hex(self) -> Bool { @rules is :built_in(built_in) and built_in.kind == :hex }
 
 // Returns the game in which X has O's goal. A built-in game is its own mirror.
 pub fn Game.mirror(self) -> Game {
@@ -215,8 +216,8 @@ pub fn Game.mirror(self) -> Game {
 // the mirror.
 pub fn Game.seen_by(self, player: Player, position: Position) -> Position {
   if player == :x { return position }
-  if @rules is :built_in(family) and family.kind == :hex {
-    return Position { x: family.transposed(position.o), o: family.transposed(position.x) }
+  if @rules is :built_in(built_in) and built_in.kind == :hex {
+    return Position { x: built_in.transposed(position.o), o: built_in.transposed(position.x) }
   }
 
   Position { x: position.o, o: position.x }
@@ -227,13 +228,17 @@ pub fn Game.has_won(self, player: Player, stones: Stones) -> Bool {
   claim terminates
 
   // A built-in game is won by a straight run that's long enough, or in Hex by a chain.
-  claim if @rules is :built_in(family) and family.is_on_board(stones) {
+  claim if @rules is :built_in(built_in) and built_in.is_on_board(stones) {
     result
-      == if family.kind == :hex { family.has_path(player, stones) } else { family.has_line(stones) }
+      == if built_in.kind == :hex {
+        built_in.has_path(player, stones)
+      } else {
+        built_in.has_line(stones)
+      }
   }
 
   match @rules {
-    :built_in(family) => family.has_won(player, stones)
+    :built_in(built_in) => built_in.has_won(player, stones)
     :custom(custom) => custom.has_won(player, stones)
   }
 }

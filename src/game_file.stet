@@ -1,7 +1,7 @@
 // Reads a game from the text of a file, which has a statement on each line.
 import ./board { Board, Place, Side }
 import ./custom { Custom }
-import ./game { Game, Stones, max_custom_positions, cell_bit }
+import ./game { Game, Stones, cell_bit, max_custom_positions }
 import ./player { Player }
 import ./shape
 import ./title

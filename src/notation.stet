@@ -1,7 +1,7 @@
 // Reads and writes games, boards, cells and bids.
 import ./auction { Bid, Chips, Purses }
 import ./board { Place, Side }
-import ./family { Family, Kind }
+import ./built_in { BuiltIn, Kind }
 import ./game { Cell, Game, Position }
 import ./player { Player }
 
@@ -40,16 +40,16 @@ fn parse_length(text: Str) -> Side {
 
 pub fn game_title(game: Game) -> Text {
   match game.rules {
-    :built_in(family) => family_title(family)
+    :built_in(built_in) => built_in_title(built_in)
     :custom(custom) => custom.name
   }
 }
 
-fn family_title(family: Family) -> Text {
-  board = "{family.width} by {family.height}"
-  match family.kind {
-    :row => "{family.run} in a row, on a {board} board"
-    :drop => "{family.run} in a row, on a {board} board where stones drop"
+fn built_in_title(built_in: BuiltIn) -> Text {
+  board = "{built_in.width} by {built_in.height}"
+  match built_in.kind {
+    :row => "{built_in.run} in a row, on a {board} board"
+    :drop => "{built_in.run} in a row, on a {board} board where stones drop"
     :hex => "Hex, on a {board} board: X joins left to right, and O top to bottom"
   }
 }

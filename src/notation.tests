@@ -24,8 +24,8 @@ test "every name gives the game that it says, unless that can't be won or is too
     expect parse_game(name) fails GameError.too_large
   } else {
     game = parse_game(name)
-    :built_in(family) = game.rules else panic("the game is built in")
-    expect (family.kind, game.board.width, game.board.height, family.run)
+    :built_in(built_in) = game.rules else panic("the game is built in")
+    expect (built_in.kind, game.board.width, game.board.height, built_in.run)
       == (kind, width, height, run)
   }
 }

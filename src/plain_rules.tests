@@ -18,7 +18,7 @@ fn owner(game: Game, position: Position, column: Int, row: Int) -> Player? {
 }
 
 pub fn moves(game: Game, position: Position) -> List<Int> {
-  drops = if game.rules is :built_in(family) { family.kind == :drop } else { game.board.drops }
+  drops = if game.rules is :built_in(built_in) { built_in.kind == :drop } else { game.board.drops }
   var cells = List<Int>()
   for column in 0..game.board.width {
     for row in 0..game.board.height {
@@ -41,8 +41,8 @@ pub fn after(position: Position, player: Player, cell: Int) -> Position {
 pub fn outcome(game: Game, position: Position) -> Outcome? {
   for player in Player.all {
     has_won = match game.rules {
-      :built_in(family) if family.kind == :hex => has_path(game, position, player)
-      :built_in(family) => has_run(game, position, player, family.run)
+      :built_in(built_in) if built_in.kind == :hex => has_path(game, position, player)
+      :built_in(built_in) => has_run(game, position, player, built_in.run)
       :custom(custom) =>
         has_set(game, position, player, if player == :x { custom.x_sets } else { custom.o_sets })
     }

@@ -1,5 +1,5 @@
 import random
-import ./family { Kind }
+import ./built_in { Kind }
 import ./notation
 import ./plain_search { Search }
 import ./random_games

@@ -1,10 +1,10 @@
 // Describes positions and moves a cell at a time, so that other proofs needn't look at bitboards.
 part of game
 
-spec fn is_board_for(board: Board, family: Family) -> Bool {
+spec fn is_board_for(board: Board, built_in: BuiltIn) -> Bool {
   board.is_rectangle()
-    and (board.width, board.height) == (family.width, family.height)
-    and board.drops == (family.kind == :drop)
+    and (board.width, board.height) == (built_in.width, built_in.height)
+    and board.drops == (built_in.kind == :drop)
 }
 
 pub spec fn Position.is_taken(self, cell: Int) -> Bool { has_bit(@x, cell) or has_bit(@o, cell) }
@@ -80,8 +80,8 @@ pub proof fn same_cells_same_stones(a: Stones, b: Stones) {
 
 // Where this cell is in the position that O sees.
 pub spec fn Game.mirrored_cell(self, cell: Cell) -> Cell {
-  if @rules is :built_in(family) and family.kind == :hex {
-    family.transposed_cell(cell)
+  if @rules is :built_in(built_in) and built_in.kind == :hex {
+    built_in.transposed_cell(cell)
   } else {
     cell
   }
@@ -98,9 +98,9 @@ pub proof fn a_mirror_follows_a_move(game: Game, position: Position, player: Pla
   claim game.seen_by(:o, position.with_stone(player, cell))
     == game.seen_by(:o, position).with_stone(player.opponent(), game.mirrored_cell(cell))
 
-  :built_in(family) = game.rules else return
-  if family.kind != :hex { return }
-  transposing_undoes_itself(family)
+  :built_in(built_in) = game.rules else return
+  if built_in.kind != :hex { return }
+  transposing_undoes_itself(built_in)
   moved_first = game.seen_by(:o, position.with_stone(player, cell))
   mirrored_first =
     game.seen_by(:o, position).with_stone(player.opponent(), game.mirrored_cell(cell))
@@ -117,10 +117,10 @@ pub proof fn a_mirror_swaps_the_winner(game: Game, position: Position) {
   claim game.mirror().is_full(mirror) == game.is_full(position)
   claim (game.mirror().full_outcome() == :won_by(:x)) == (game.full_outcome() == :won_by(:o))
 
-  unfold Family.has_won
-  if game.rules is :built_in(family) and family.kind == :hex {
-    transposing_undoes_itself(family)
-    same_cells_same_stones(family.transposed(mirror.o), position.x)
+  unfold BuiltIn.has_won
+  if game.rules is :built_in(built_in) and built_in.kind == :hex {
+    transposing_undoes_itself(built_in)
+    same_cells_same_stones(built_in.transposed(mirror.o), position.x)
   }
 
   prove every cell: Cell {

@@ -10,7 +10,11 @@ pub type Kind =
   | drop  // the same, but a stone falls to the bottom of its column
   | hex   // X joins left to right, and O joins top to bottom
 
-pub type Family {
+// One built-in game, as its name gives it. The Board has the same size and dropping, and a claim on
+// Game keeps the two in step. They're here too because the solver asks `has_won` about every set of
+// stones, and a few plain numbers are all that its shifts and its proofs need. The kind also picks
+// the game's title.
+pub type BuiltIn {
   pub readonly kind: Kind,
   pub readonly width: Side,
   pub readonly height: Side,
@@ -22,7 +26,7 @@ pub type Family {
     has_bit(@bottom_row, cell) == (cell < @width * @height and cell % @height == 0)
   }
 
-pub fn Family.new(kind: Kind, width: Side, height: Side, run: Side) -> Family {
+pub fn BuiltIn.new(kind: Kind, width: Side, height: Side, run: Side) -> BuiltIn {
   require width * height <= 32, kind != :hex or width == height
   claim (result.kind, result.width, result.height, result.run) == (kind, width, height, run)
 
@@ -35,14 +39,14 @@ pub fn Family.new(kind: Kind, width: Side, height: Side, run: Side) -> Family {
     bottom_row |= cell_bit(column * height)
   }
 
-  Family { kind, width, height, run, bottom_row }
+  BuiltIn { kind, width, height, run, bottom_row }
 }
 
-pub fn Family.cell_count(self) -> Int { @width * @height }
+pub fn BuiltIn.cell_count(self) -> Int { @width * @height }
 
-fn Family.cell_number(self, column: Int, row: Int) -> Cell { column * @height + row }
+fn BuiltIn.cell_number(self, column: Int, row: Int) -> Cell { column * @height + row }
 
-pub fn Family.transposed(self, stones: Stones) -> Stones {
+pub fn BuiltIn.transposed(self, stones: Stones) -> Stones {
   require @width == @height
   claim never panics
   claim every cell in 0..64 {
@@ -66,7 +70,7 @@ pub fn Family.transposed(self, stones: Stones) -> Stones {
   mirrored
 }
 
-pub fn Family.has_won(self, player: Player, stones: Stones) -> Bool {
+pub fn BuiltIn.has_won(self, player: Player, stones: Stones) -> Bool {
   claim never panics
   claim terminates
 
@@ -85,7 +89,7 @@ pub fn Family.has_won(self, player: Player, stones: Stones) -> Bool {
 }
 
 // Each pass keeps the stones that end a run which is one longer, in each of four directions.
-fn Family.has_run(self, stones: Stones) -> Bool {
+fn BuiltIn.has_run(self, stones: Stones) -> Bool {
   claim if @is_on_board(stones) { result == @has_line(stones) }
 
   var upward = stones, across = stones, rising = stones, falling = stones
@@ -123,7 +127,7 @@ fn Family.has_run(self, stones: Stones) -> Bool {
 }
 
 // Floods from the left column.
-fn Family.joins_left_to_right(self, stones: Stones) -> Bool {
+fn BuiltIn.joins_left_to_right(self, stones: Stones) -> Bool {
   claim if @is_on_board(stones) { result == @has_path(:x, stones) }
 
   var reached = stones & (cell_bit(@height) - 1)
@@ -150,12 +154,12 @@ fn Family.joins_left_to_right(self, stones: Stones) -> Bool {
 
 // Adds the stones that touch those reached. A hexagon touches the four cells beside it, and two on
 // the rising diagonal.
-inline fn Family.spread(self, reached: Stones, stones: Stones) -> Stones {
+inline fn BuiltIn.spread(self, reached: Stones, stones: Stones) -> Stones {
   (above, below) = (reached | @up(reached), reached | @down(reached))
   reached | (stones & (above | below | @right(above) | @left(below)))
 }
 
-inline fn Family.up(self, stones: Stones) -> Stones { (stones <<% 1) & ~@bottom_row }
-inline fn Family.down(self, stones: Stones) -> Stones { (stones & ~@bottom_row) >> 1 }
-inline fn Family.right(self, stones: Stones) -> Stones { stones <<% @height }
-inline fn Family.left(self, stones: Stones) -> Stones { stones >> @height }
+inline fn BuiltIn.up(self, stones: Stones) -> Stones { (stones <<% 1) & ~@bottom_row }
+inline fn BuiltIn.down(self, stones: Stones) -> Stones { (stones & ~@bottom_row) >> 1 }
+inline fn BuiltIn.right(self, stones: Stones) -> Stones { stones <<% @height }
+inline fn BuiltIn.left(self, stones: Stones) -> Stones { stones >> @height }
