@@ -81,7 +81,6 @@ pub proof fn a_player_who_is_short_can_be_stopped(
   claim needed(solution, state.position, player, :win).is_met(state.purses, player)
     != state.can_force(solution, player.opponent(), :draw)
 
-  perfect_play.a_draw_denies_a_win(solution.aim(player.opponent(), :draw), state.position)
   stated_thresholds_are_exact(solution, state, player.opponent())
 }
 

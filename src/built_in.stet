@@ -31,13 +31,7 @@ pub fn BuiltIn.new(kind: Kind, width: Side, height: Side, run: Side) -> BuiltIn 
   claim (result.kind, result.width, result.height, result.run) == (kind, width, height, run)
 
   var bottom_row: Stones = 0
-  for column in 0..width {
-    prove every cell in column * height..column * height + height {
-      cell % height == cell - column * height
-    }
-
-    bottom_row |= cell_bit(column * height)
-  }
+  for column in 0..width { bottom_row |= cell_bit(column * height) }
 
   BuiltIn { kind, width, height, run, bottom_row }
 }
@@ -96,7 +90,7 @@ fn BuiltIn.has_run(self, stones: Stones) -> Bool {
   for length in 1..@run {
     // Each set has the stones that end a run of this length.
     invariant @are_line_ends(upward, stones, Line { right: 0, up: 1, length })
-    invariant @are_line_ends(across, stones, Line { right: 1, up: 0, length })
+      and @are_line_ends(across, stones, Line { right: 1, up: 0, length })
 
     // The diagonals work in the same way.
     invariant @are_line_ends(rising, stones, Line { right: 1, up: 1, length })

@@ -81,9 +81,7 @@ fn find_layer_starts(keys: [u8], layer_count: Int) -> List<Int> {
 
   var starts: List<Int> = [0]
   for layer, size in sizes {
-    invariant starts.size == layer + 1 and starts[0] == 0
     invariant starts[layer] == count_below(keys, layer)
-    invariant every done in 0..layer { starts[done + 1] == starts[done] + sizes[done] }
 
     starts.push(starts[layer] + size)
   }

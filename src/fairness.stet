@@ -76,7 +76,6 @@ pub fn fairest_split(solution: Solution, position: Position) -> Split {
   proof thresholds_say_who_wins(solution, position)
 
   splits = all_splits(total)
-  prove every purses in splits { purses.total() == total }
   prove every purses: Purses {
     if purses.total() == total { splits.has(purses) }
   } by {

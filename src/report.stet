@@ -79,7 +79,6 @@ fn head_starts_table(solution: Solution, position: Position) -> Text {
 
   var rows: List<List<Text>> = [["Given a free X on", "the fairest purses are"]]
   for cell in solution.game.moves(position) {
-    proof a_move_fills_one_cell(solution.game, position, :x, cell)
     split = fairest_split(solution, position.with_stone(:x, cell))
     purses = match split.balance {
       :drawn => purses_text(split.purses)

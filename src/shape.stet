@@ -72,7 +72,6 @@ pub fn copies(board: Board, pattern: [Place]) -> List<List<Place>> {
 
       motion = Motion { ..turn, right: anchor.column - first.column, up: anchor.row - first.row }
       moved = pattern.map(place => motion.apply(place))
-      prove is_copy(moved, pattern, motion)
 
       if board.has_cells(moved) { found.push(moved) }
     }

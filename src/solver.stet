@@ -208,7 +208,6 @@ fn BlockSolver.solve_layer(self, stones: Int, edit layer: [Threshold], later: [T
   layer.parallel_chunks(blocks_per_task * size, (start, edit blocks) => {
     invariant every at in 0..min(start, layer.size) { layer[at] == @target.entry(first_rank + at) }
 
-    prove start % size == 0
     prove blocks.size % size == 0
     @solve_blocks(stones, first_block + start / size, edit blocks, later)
   })

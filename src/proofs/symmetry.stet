@@ -32,7 +32,6 @@ proof fn stakes_deny_the_rivals(aim: Aim, position: Position, end: Int) {
   claim aim.stakes_below(position, end)
     == to_deny(aim.rival().stakes_below(position, end), aim.total)
 
-  unfold aim.stakes_below(position, end)
   if end == 0 { return }
   stakes_deny_the_rivals(aim, position, end - 1)
 
@@ -59,8 +58,6 @@ pub proof fn o_needs_what_x_does_in_the_mirror(aim: Aim, position: Position) {
   (game, rival) = (aim.game, aim.mirror())
   mirror = game.seen_by(:o, position)
   a_mirror_swaps_the_winner(game, position)
-  unfold game.ending(position)
-  unfold rival.game.ending(mirror)
   if game.ending(position) is not none { return }
 
   stakes_cover_just_the_moves(aim, position, rival.stakes(mirror))
