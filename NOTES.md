@@ -23,14 +23,11 @@ README.md gives most of the rules. These are the ones that it leaves out.
 
 ### Games and matches
 - In every game a move adds a stone. Games whose positions can repeat are left out.
-- The winning bidder has to move, and can't pass or make the other player move.
 - The token changes hands only in a tie, so a starred bid that's higher than the other keeps it.
-- A side has at most 9 cells, and a built-in game has at most 2^32 positions.
 - `--board` may have any number of each player's stones, but not a finished game or a floating stone.
 - A bid or a move that isn't allowed is asked for again, and the computer's sealed bid stands.
 
 ### Purses and advice
-- A threshold for a draw guarantees a draw or better. One that no purse reaches is shown as "never".
 - In finding the middle of several fair splits, the token counts as half a chip.
 - If no split is fair, `advise` and `play` default to one with which X just wins, or to even purses
   if moving chips doesn't change the winner.

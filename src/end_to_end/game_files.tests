@@ -3,15 +3,7 @@ import server/scenarios { CommandResult, run_command, write_file }
 import ../main { refusal, with_tool }
 import ../notation { NotationError }
 
-// This is the example in README.md.
-pub const maker_and_breaker = """
-  name Maker and Breaker
-  board .../.../...
-  # X needs a line, and O only has to stop that.
-  x shape a1 b1 c1
-  x shape a1 b2 c3
-  full o
-  """
+pub const maker_and_breaker: Str = embed "../../games/maker.txt"
 
 test "solve counts a file's winning sets, and leaves out draws if it gives a full board away"
     with scenarios {
