@@ -200,6 +200,7 @@ spec fn Goal.gives(self, board: Board, player: Player, set: Stones) -> Bool {
 // same sets share a table.
 fn winning_sets(board: Board, goals: [Goal]) -> (List<Stones>, List<Stones>) {
   require board.cell_count() <= 32
+  claim fails == any goal in goals { goal.sets_on(board).is_empty() }
 
   // A player gets all the sets of the statements that name them, and no others.
   claim every set: Stones {
