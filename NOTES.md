@@ -24,7 +24,8 @@ README.md gives most of the rules. These are the ones that it leaves out.
 ### Games and matches
 - In every game a move adds a stone. Games whose positions can repeat are left out.
 - The token changes hands only in a tie, so a starred bid that's higher than the other keeps it.
-- `--board` may have any number of each player's stones, but not a finished game or a floating stone.
+- `--board` may have any number of each player's stones, but not a finished game or a floating
+  stone.
 - A bid or a move that isn't allowed is asked for again, and the computer's sealed bid stands.
 
 ### Purses and advice
@@ -39,9 +40,10 @@ README.md gives most of the rules. These are the ones that it leaves out.
 - `--round` may be more than `--chips`. Zero is then the only multiple that can be bid.
 
 ### Game files
-- A game file is UTF-8, with or without a byte-order mark. Any other counts as one that can't be read.
-- Only a cell's letter may be a capital, so `X wins a1` is an unknown statement. A cell outside a1 to
-  i9 is malformed, and so is a board with a space or a stone in it.
+- A game file is UTF-8, with or without a byte-order mark. Any other counts as one that can't be
+  read.
+- Only a cell's letter may be a capital, so `X wins a1` is an unknown statement. A cell outside a1
+  to i9 is malformed, and so is a board with a space or a stone in it.
 - A tab counts as a space, a comment may be indented, and a title has one space between its words. A
   `#` later in a line is ordinary text.
 - Of a file's faults, a bad line is reported first, then a missing `name` or `board`, and then too
@@ -52,6 +54,6 @@ README.md gives most of the rules. These are the ones that it leaves out.
 ### Memory and exit codes
 - The amounts in a refusal for memory are in MB of a million bytes, with the need rounded up and the
   limit down. Swap doesn't count, and of `ulimit -v` it's the soft limit.
-- The exit code is 2 for a bad command line or game file or too little memory, 1 if the input ends or
-  fails during a match or the output fails, 102 if the system refuses memory to a game that passed
-  the check, and otherwise 0, whoever wins.
+- The exit code is 2 for a bad command line or game file or too little memory, 1 if the input ends
+  or fails during a match or the output fails, 102 if the system refuses memory to a game that
+  passed the check, and otherwise 0, whoever wins.

@@ -100,7 +100,8 @@ and for a cell, such as `b2`, when you win the auction.
     tmp/bidding play hex:4 --as o --purse 60
 
 The computer fixes its bid first. It shows the SHA-256 of that bid and some random digits before it
-asks for yours, and reveals them afterward. To check one, run `printf %s 'REVEALED TEXT' | sha256sum`.
+asks for yours, and reveals them afterward. To check one, run
+`printf %s 'REVEALED TEXT' | sha256sum`.
 
 ## Write a game of your own
 Describe the game in a text file. This one comes with the project.
@@ -157,8 +158,8 @@ begin with `#`, are skipped.
 | `full x`, `full o` | That player wins a full board on which nobody holds a winning set. Otherwise that's a draw. |
 
 Only `wins` and `shape` may be repeated, and a player may have no sets. Cells are named by their
-place in the whole rectangle, with a1 at the bottom left. A hole is drawn as `_`, and `--board` needs
-`_` just where the file has one.
+place in the whole rectangle, with a1 at the bottom left. A hole is drawn as `_`, and `--board`
+needs `_` just where the file has one.
 
 ## What's proved
 These hold for every allowed game, built in or from a file, and for every board, number of chips and
@@ -191,13 +192,13 @@ thresholds.
 **Fair purses are fair.**
 - With purses that are called fair, neither player can force a win. If several splits are fair, the
   middle one is chosen.
-- If none is fair, the program finds a split where one chip tips the game from X to O, or else moving
-  chips doesn't change the winner.
+- If none is fair, the program finds a split where one chip tips the game from X to O, or else
+  moving chips doesn't change the winner.
 - Without `--purse`, `advise` and `play` start from fair purses if the token's holder has any.
 
 **The rules are kept.**
-- An auction never changes the total number of chips, and none is settled with a bid that's more than
-  its bidder holds. The higher bid wins, and the token decides ties as described above.
+- An auction never changes the total number of chips, and none is settled with a bid that's more
+  than its bidder holds. The higher bid wins, and the token decides ties as described above.
 - The legal moves are just the empty cells where a stone wouldn't float. A hole is never a cell, and
   a stone that drops goes on the lowest empty cell of its column.
 - In a built-in game, a player has won just when they have K in a straight line, or in Hex a chain
@@ -207,8 +208,8 @@ thresholds.
 
 **A match is honest.**
 - It starts with the side, chips and token in your options. Each turn leaves the purses as its
-  auction did and adds one stone for the winner, on your cell if you won. The result that's announced
-  is the one on the last board.
+  auction did and adds one stone for the winner, on your cell if you won. The result that's
+  announced is the one on the last board.
 - In each auction the computer seals one bid before it asks for yours, and that's the bid it makes
   and reveals. Until you've bid, the auction shows only its prompts and the SHA-256 of that bid with
   96 fresh random bits.
@@ -222,8 +223,8 @@ thresholds.
   just at the holes.
 
 **Solving is bounded, and isn't wasted.**
-- The solver stores one entry for each position of a built-in game, and at most two for a game from a
-  file. It finishes without a panic.
+- The solver stores one entry for each position of a built-in game, and at most two for a game from
+  a file. It finishes without a panic.
 - No command line is refused once solving has begun.
 - No game is solved if its 4 or 8 bytes a position come to more than the total memory or the
   `ulimit -v` that the system reports. Only such a game is refused for memory, and only once every
@@ -240,7 +241,8 @@ holds even if you know it.
   `a2` means the right cell, both in the advice and in your moves.
 - Every legal `--board` is accepted, and the game and the board that you gave are the ones that are
   solved, advised on and played.
-- A game file's lines become its board, its rules and each player's sets, with each set counted once.
+- A game file's lines become its board, its rules and each player's sets, with each set counted
+  once.
 - A bad file is refused with the right line number, even for a hidden character.
 - `--token` moves no more chips than it has to.
 
@@ -271,23 +273,23 @@ holder takes the nearest multiple that's safe with the star changed, so 16 may b
 that, it keeps its usual bid, and `advise` adds a last line such as `No multiple of 10 is safe.` So
 some bids won't be round, above all when a purse is close to its threshold.
 
-In a match, the computer makes the bid that `advise` gives its side with the same `--round`. Your own
-bids aren't rounded, and the thresholds, verdicts and starting purses stay as they are.
+In a match, the computer makes the bid that `advise` gives its side with the same `--round`. Your
+own bids aren't rounded, and the thresholds, verdicts and starting purses stay as they are.
 
 ### Mistakes in a game file
 Extra spaces and Windows line ends don't matter, and a cell's letter may be a capital.
 
-A file with a mistake is refused with exit code 2 and the number of its first bad line. That includes
-a set with no cells or with a cell twice, a `wins` cell that's a hole or off the board, and a shape
-that fits nowhere.
+A file with a mistake is refused with exit code 2 and the number of its first bad line. That
+includes a set with no cells or with a cell twice, a `wins` cell that's a hole or off the board, and
+a shape that fits nowhere.
 
 Lines are counted by their line feeds. Any line is bad, even a comment or a blank one, if it has a
 carriage return with no line feed right after it, a Unicode line or paragraph separator (U+2028,
 U+2029), or a control character other than a tab (U+0000 to U+001F, U+007F to U+009F).
 
 ### Size, time and memory
-`--chips` may be from 0 to 65,534, and a board's side has at most 9 cells. A built-in game may have up
-to 2^32 positions, and a game from a file up to 2^31. The positions number 3 to the power of the
+`--chips` may be from 0 to 65,534, and a board's side has at most 9 cells. A built-in game may have
+up to 2^32 positions, and a game from a file up to 2^31. The positions number 3 to the power of the
 cells, which allows a file 19 cells however they're spread. If stones drop, each column of n cells
 multiplies them by 2^(n+1) - 1 instead. Holes take no room.
 
@@ -306,8 +308,8 @@ one with 1.1 billion positions and 426,398 `wins` lines took 97 s.
 
 A game is counted as needing 4 bytes a position, or 8 if its file gives the players different goals.
 If that's more than the machine's total memory, a container's limit or `ulimit -v`, it's refused
-before solving, with exit code 2 and both amounts. A limit that can't be learned is ignored. **A game
-that passes may still run out of memory,** since solving takes a little more than that, other
+before solving, with exit code 2 and both amounts. A limit that can't be learned is ignored. **A
+game that passes may still run out of memory,** since solving takes a little more than that, other
 programs use some too, and `ulimit -v` also counts addresses that are only reserved.
 
 ## How it works
@@ -316,10 +318,10 @@ The auction and its ties are those of Develin and Payne's "Discrete bidding game
 An extra chip never hurts, so a position needs only the fewest chips with which X wins: one 16-bit
 number with the token, and one without. O's thresholds are X's in the mirrored position, and a draw
 takes whatever denies the other player a win. Positions are ranked, so the table has no keys, and
-it's filled backward from the full boards, on all cores. If a file gives the players different goals,
-O's thresholds come from a second table, for the game with the goals swapped.
+it's filled backward from the full boards, on all cores. If a file gives the players different
+goals, O's thresholds come from a second table, for the game with the goals swapped.
 
 To read the code, start with src/auction.stet and src/threshold.stet, and go on to ranking.stet,
-solver.stet and advice.stet. `stet doc FILE --code` prints a file without its proofs. A module's tests
-are beside it, and those that run the whole program are in src/end_to_end/, by subject.
+solver.stet and advice.stet. `stet doc FILE --code` prints a file without its proofs. A module's
+tests are beside it, and those that run the whole program are in src/end_to_end/, by subject.
 `stet prove` proves the claims, and `stet test --scripts` runs the tests.
